@@ -1,0 +1,77 @@
+// All of the engine's bookkeeping, which says where everything is and when the gap has to move.
+import ./layout { Layout }
+import ./rotation { Rotation }
+
+pub type Counters {
+  pub readonly layout: Layout,
+  pub readonly rotation: Rotation,
+  pub readonly writes: Size,  // pages committed
+  pub readonly moves: Size,
+}
+  // The gap has really gone `moves` steps, and the start one step for each of its laps.
+  claim @rotation.size == @layout.places()
+  claim @rotation.gap == @rotation.size - @moves % (@rotation.size + 1)
+  claim @rotation.start == @moves / (@rotation.size + 1) % @rotation.size
+
+  // The gap never moves early, and is never more than one commit behind.
+  claim 0 <= @writes / @layout.gap_every - @moves <= @layout.largest_commit()
+
+pub fn Counters.new(layout: Layout) -> Counters {
+  Counters { layout, rotation: Rotation.new(layout.places()), writes: 0, moves: 0 }
+}
+
+// Returns none for numbers that no run of the engine could have reached.
+pub fn Counters.of(layout: Layout, start: Size, gap: Size, writes: Size, moves: Size) -> Counters? {
+  size = layout.places()
+  if gap != size - moves % (size + 1) or start != moves / (size + 1) % size { return none }
+  if not (0 <= writes / layout.gap_every - moves <= layout.largest_commit()) { return none }
+  Counters { layout, rotation: Rotation { size, start, gap }, writes, moves }
+}
+
+pub fn Counters.moves_due(self) -> Size { @writes / @layout.gap_every - @moves }
+
+// How many records the journal has taken: one for each write, and one for each move.
+pub fn Counters.sequence(self) -> Int { @writes + @moves }
+
+pub fn Counters.page_slot(self, page: Int) -> Size {
+  require 0 <= page < @layout.pages
+
+  @rotation.slot_of(page)
+}
+
+// The slot of the journal's record with this sequence number. Records take the positions in turn.
+pub fn Counters.journal_slot(self, sequence: Int) -> Size {
+  require sequence >= 0
+
+  @rotation.slot_of(@layout.pages + sequence % @layout.journal)
+}
+
+pub fn Counters.after_commit(self, size: Size) -> Counters {
+  require @moves_due() == 0 and size <= @layout.largest_commit()
+  claim result.layout == @layout and result.rotation == @rotation
+  claim result.writes == @writes + size and result.moves == @moves
+
+  Counters { ..self, writes: @writes + size }
+}
+
+pub fn Counters.after_move(self) -> Counters {
+  require @moves_due() > 0
+  claim result.layout == @layout and result.rotation == @rotation.moved()
+  claim result.writes == @writes and result.moves == @moves + 1
+
+  Counters { ..self, rotation: @rotation.moved(), moves: @moves + 1 }
+}
+
+// Nothing that's kept in the journal can wear or tear a page.
+pub proof fn the_journal_avoids_every_page(counters: Counters, sequence: Size, page: Size) {
+  require page < counters.layout.pages
+
+  claim counters.journal_slot(sequence) != counters.page_slot(page)
+}
+
+// The journal goes through all of its positions before it uses one again.
+pub proof fn the_journal_wanders(counters: Counters, earlier: Size, later: Size) {
+  require earlier < later < earlier + counters.layout.journal
+
+  claim counters.journal_slot(earlier) != counters.journal_slot(later)
+}

@@ -1,0 +1,20 @@
+// How a chip is divided up. It's chosen when the chip is formatted, and never changes.
+import ./rotation { RingSize }
+
+// These keep the numbers of slots and pages within the 16 bits that the journal has for them.
+pub type PageCount = Int where 1 <= it <= 32_768
+pub type JournalSize = Int where 2 <= it <= 16_384
+
+pub type PageSize = Int where 1 <= it <= 4096
+pub type Interval = Int where 1 <= it <= 1_000_000_000
+
+// The pages are the ring's first places, and the journal's positions follow them. So the journal
+// circles the gap just as the pages do.
+pub data Layout { pages: PageCount, page_size: PageSize, journal: JournalSize, gap_every: Interval }
+
+pub fn Layout.places(self) -> RingSize { @pages + @journal }
+
+pub fn Layout.slot_count(self) -> Size { @places() + 1 }
+
+// Half of the journal, so that a commit never writes over the one before it.
+pub fn Layout.largest_commit(self) -> Size { @journal / 2 }

@@ -1,0 +1,118 @@
+// What a slot holds, and its bytes. A record is a kind (1 byte) and then these fields, big-endian
+// and padded with zeros to fill the slot:
+//
+//     0 blank
+//     1 page   version (8), page (2), contents
+//     2 entry  counters (20), commit size (2), digest (4), page (2), contents
+//     3 moved  counters (20)
+//
+// The counters are start (2), gap (2), writes (8) and moves (8).
+import cursor { Cursor }
+import ./counters { Counters }
+import ./frame
+import ./layout { Layout }
+
+pub data Page { number: Size, contents: List<u8> }
+
+// One page of a commit, in the journal. `before` is the counters that the commit started from.
+// Every entry of a commit has the same `size` and `digest`.
+pub data Entry { before: Counters, size: Size, digest: u32, page: Page }
+
+pub type Record =
+  | blank
+  | page(Page, version: Size)  // The version is the count of writes once its commit was made.
+  | entry(Entry)
+  | moved(Counters)  // The journal's note that the gap has moved.
+
+type Malformed {}
+
+// An entry is the longest record.
+const entry_header_size = 29
+
+pub fn slot_size(layout: Layout) -> Size { frame.overhead + entry_header_size + layout.page_size }
+
+// The bytes that put this record in a slot that now holds `previous`.
+pub fn Record.encode(self, previous: [u8]) -> List<u8> {
+  var body = List<u8>()
+  body.reserve(previous.size)
+  match self {
+    :blank => body.push(0)
+    :page(page, version) => {
+      body.push(1)
+      body.put_be64(u64(version))
+      put_page(edit body, page)
+    }
+    :entry(entry) => {
+      body.push(2)
+      put_counters(edit body, entry.before)
+      body.put_be16(u16(entry.size))
+      body.put_be32(entry.digest)
+      put_page(edit body, entry.page)
+    }
+    :moved(counters) => {
+      body.push(3)
+      put_counters(edit body, counters)
+    }
+  }
+
+  body.grow_to(previous.size - frame.overhead, 0)
+  frame.wrap(body, previous)
+}
+
+pub fn put_page(edit body: List<u8>, page: Page) {
+  body.put_be16(u16(page.number))
+  body.extend(page.contents)
+}
+
+fn put_counters(edit body: List<u8>, counters: Counters) {
+  body.put_be16(u16(counters.rotation.start))
+  body.put_be16(u16(counters.rotation.gap))
+  body.put_be64(u64(counters.writes))
+  body.put_be64(u64(counters.moves))
+}
+
+// A slot that's torn, damaged or makes no sense for this layout reads as blank.
+pub fn decode(layout: Layout, slot: [u8]) -> Record {
+  body = frame.unwrap(slot) else return :blank
+  var input = cursor.new(body)
+  read_record(edit input, layout) catch _ { :blank }
+}
+
+fn read_record(edit input: Cursor, layout: Layout) -> Record {
+  match input.u8() {
+    1 => {
+      version = read_count(edit input)
+      :page(read_page(edit input, layout), version)
+    }
+    2 => {
+      before = read_counters(edit input, layout)
+      size = input.be16()
+      if before.moves_due() > 0 or not (1 <= size <= layout.largest_commit()) { fail Malformed {} }
+      digest = input.be32()
+      :entry(Entry { before, size, digest, page: read_page(edit input, layout) })
+    }
+    3 => :moved(read_counters(edit input, layout))
+    else => :blank
+  }
+}
+
+fn read_page(edit input: Cursor, layout: Layout) -> Page {
+  number = input.be16()
+  if number >= layout.pages { fail Malformed {} }
+  Page { number, contents: input.bytes(layout.page_size) }
+}
+
+fn read_counters(edit input: Cursor, layout: Layout) -> Counters {
+  start = input.be16()
+  gap = input.be16()
+  writes = read_count(edit input)
+  moves = read_count(edit input)
+  Counters.of(layout, start, gap, writes, moves) else fail Malformed {}
+}
+
+// The largest chip wears out before 2^46 writes, so a count that's far above that is false.
+fn read_count(edit input: Cursor) -> Size {
+  count = input.be64()
+  if count >= 1 << 48 { fail Malformed {} }
+  Size(count)
+}

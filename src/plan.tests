@@ -1,0 +1,31 @@
+import ./layout { Layout }
+
+// Pages 0 and 1 start in slots 0 and 1, the journal in slots 2 to 5, and the gap in slot 6.
+const small = Layout { pages: 2, page_size: 1, journal: 4, gap_every: 2 }
+
+fn page(number: Size) -> Page { Page { number, contents: [9] } }
+
+fn Plan.slots(self) -> List<List<Size>> { @batches.map(batch => batch.map(write => write.slot)) }
+
+test "a commit goes to the journal before its own slots" {
+  var plan = Plan.new(Counters.new(small))
+  plan.commit([page(1)])
+  expect plan.slots() == [[2], [1]]
+}
+
+test "a move follows the set number of writes, and a journal slot isn't copied" {
+  var plan = Plan.new(Counters.new(small))
+  plan.commit([page(1), page(0)])
+  expect plan.slots() == [[2, 3], [1, 0], [4]]
+  expect plan.counters.rotation.gap == 5
+}
+
+test "a page is copied into the gap before the move is noted" {
+  var counters = Counters.new(small)
+  for _ in 0..4 { counters = counters.after_commit(2).after_move() }
+
+  var plan = Plan.new(counters.after_commit(2))
+  plan.finish([])
+  expect plan.slots() == [[2], [5]]
+  expect plan.batches[0][0].source == :page_in(1, 1)
+}

@@ -1,0 +1,153 @@
+// The engine: numbered pages on a chip, changed by commits that are all or nothing.
+import ./chip { Chip, Endurance, Slot }
+import ./counters { Counters }
+import ./layout { Layout }
+import ./plan { Plan, Source }
+import ./record { Page, Record }
+import ./recovery
+
+pub type Store {
+  pub readonly chip: Chip,
+  pub readonly counters: Counters,
+  pub readonly stranded: List<Page>,
+
+  // After a write fails, only the chip knows how far it got, so it has to be mounted again.
+  pub readonly is_interrupted: Bool,
+}
+
+pub type Refusal =
+  | no_such_page(page: Size, pages: Size)
+  | repeated_page(page: Size)
+  | too_long(page: Size, page_size: Size)
+  | too_many_pages(limit: Size)
+
+Refusal is Shown {
+  fn text(self) -> LogLine {
+    match self {
+      :no_such_page(page, pages) => "there's no page {page}: the last is {pages - 1}"
+      :repeated_page(page) => "page {page} is given twice"
+      :too_long(page, page_size) => "too many bytes for page {page}, which holds {page_size}"
+      :too_many_pages(limit) => "too many pages for one commit, which holds {limit}"
+    }
+  }
+}
+
+pub type DamagedPage { pub readonly page: Size }
+
+DamagedPage is Shown {
+  fn text(self) -> LogLine { "page {@page} is damaged" }
+}
+
+// A chip as it leaves the factory: every page is zeros, and nothing is worn.
+pub fn format(layout: Layout, endurance: Endurance) -> Chip {
+  counters = Counters.new(layout)
+  var records = List.filled(layout.slot_count(), Record.blank)
+  for number in 0..layout.pages {
+    page = Page { number, contents: List.filled(layout.page_size, u8(0)) }
+    records[counters.page_slot(number)] = :page(page, 0)
+  }
+
+  // The last position is the one just before where the first commit will go.
+  records[counters.journal_slot(layout.journal - 1)] = :moved(counters)
+
+  erased = List.filled(record.slot_size(layout), u8(0))
+  Chip.new(endurance, records.map(held => Slot { bytes: held.encode(erased), wear: 0 }))
+}
+
+pub fn Store.mount(layout: Layout, take chip: Chip) -> Store {
+  require chip.slots.size == layout.slot_count()
+
+  state = recovery.recover(layout, chip)
+  Store { chip, counters: state.counters, stranded: state.stranded, is_interrupted: false }
+}
+
+pub fn Store.layout(self) -> Layout { @counters.layout }
+
+pub fn Store.cut_power_after(edit self, bytes: Size?) { @chip.cut_power_after(bytes) }
+
+pub fn Store.read(self, number: Size) -> List<u8> {
+  require not @is_interrupted
+
+  check_exists(@layout(), number)
+  if @stranded.first_where(page => page.number == number) is some(page) { return page.contents }
+  :page(page, _) = page_record(@layout(), @chip, @counters.page_slot(number), number)
+    else fail DamagedPage { page: number }
+  page.contents
+}
+
+// Replaces these pages, and pads any short ones with zeros. First it finishes whatever a power cut
+// left undone, which is all that it does if there are no pages.
+//
+// `save` is given the slots that have changed, and has to make them durable before it returns.
+pub fn Store.commit<E>(edit self, pages: [Page], save: fn(Chip, [Size]) fails E) {
+  require not @is_interrupted
+  claim if succeeds { @counters.writes == old @counters.writes + pages.size }
+  claim if succeeds {
+    @counters.moves == @counters.writes / @counters.layout.gap_every
+  }
+
+  layout = @layout()
+  check_commit(layout, pages)
+  var plan = Plan.new(@counters)
+  plan.finish(@stranded)
+  if not pages.is_empty() { plan.commit(pages.map(page => padded(layout, page))) }
+
+  @is_interrupted = true
+  carry_out(plan, edit @chip, save)
+  @counters = plan.counters
+  @stranded = []
+  @is_interrupted = false
+}
+
+fn check_exists(layout: Layout, number: Size) {
+  if number >= layout.pages { fail Refusal.no_such_page(number, layout.pages) }
+}
+
+fn check_commit(layout: Layout, pages: [Page]) {
+  if pages.size > layout.largest_commit() { fail Refusal.too_many_pages(layout.largest_commit()) }
+
+  var seen = Set<Size>()
+  for page in pages {
+    check_exists(layout, page.number)
+    if page.contents.size > layout.page_size {
+      fail Refusal.too_long(page.number, layout.page_size)
+    }
+
+    if seen.has(page.number) { fail Refusal.repeated_page(page.number) }
+    seen.add(page.number)
+  }
+}
+
+fn padded(layout: Layout, take page: Page) -> Page {
+  page.contents.grow_to(layout.page_size, 0)
+  page
+}
+
+fn carry_out<E>(plan: Plan, edit chip: Chip, save: fn(Chip, [Size]) fails E) {
+  for batch in plan.batches {
+    var touched = List<Size>()
+    for write in batch {
+      touched.push(write.slot)
+      bytes = resolve(plan.counters.layout, chip, write.source).encode(chip.slots[write.slot].bytes)
+      chip.write(write.slot, bytes) catch cut {
+        save(chip, touched)  // The torn slot is part of what the cut leaves behind.
+        fail cut
+      }
+    }
+
+    save(chip, touched)
+  }
+}
+
+fn resolve(layout: Layout, chip: Chip, source: Source) -> Record {
+  match source {
+    :record(given) => given
+    :page_in(slot, number) => page_record(layout, chip, slot, number)
+  }
+}
+
+// Blank, unless the slot holds that page whole.
+fn page_record(layout: Layout, chip: Chip, slot: Size, number: Size) -> Record {
+  found = record.decode(layout, chip.slots[slot].bytes)
+  if found is :page(page, _) and page.number == number { found } else { :blank }
+}

@@ -1,0 +1,114 @@
+import ./chip { PowerCut }
+import ./helpers { Change, Shape, applied, commit, contents, new_store, page, restarted }
+import ./store { Store }
+
+// Tries a commit that has power for only so many bytes, and restarts. Returns whether it finished.
+fn commit_until_cut(edit engine: Store, pages: [Page], bytes: Size) -> Bool {
+  before = contents(engine)
+  writes_before = engine.counters.writes
+  var finished = true
+  engine.cut_power_after(bytes)
+  commit(edit engine, pages) catch PowerCut(_) { finished = false }
+  engine = restarted(engine)
+
+  if finished or engine.counters.writes != writes_before {
+    expect contents(engine) == applied(before, pages)
+    expect engine.counters.writes == writes_before + pages.size
+  } else {
+    expect contents(engine) == before
+  }
+
+  finished
+}
+
+// Looks at the slots themselves, and not through `read`, which could be covering for them.
+fn expect_one_slot_each(engine: Store, expected: [List<u8>]) {
+  layout = engine.layout()
+  for number in 0..layout.pages {
+    slots = List
+      .filled_by(layout.slot_count(), slot => slot)
+      .filter(slot => engine.counters.rotation.place_in(slot) == number)
+    expect slots.size == 1
+    expect record.decode(layout, engine.chip.slots[slots[0]].bytes) is :page(found, _)
+      and found == page(number, expected[number])
+  }
+}
+
+fn expect_recovery(take engine: Store) {
+  expected = contents(engine)
+  commit(edit engine, [])
+  expect engine.counters.moves == engine.counters.writes / engine.layout().gap_every
+  expect_one_slot_each(engine, expected)
+  expect restarted(engine) == engine
+}
+
+// Two pages and one page in turn, where the journal has room for two.
+fn nth_commit(layout: Layout, step: Int) -> List<Page> {
+  Change { first: u8.wrap(step / 2), size: u8.wrap(step), value: u8.wrap(step + 1) }.pages(layout)
+}
+
+test "a cut at every byte of every commit, until every page has been in every slot" {
+  set_time_limit(120s)
+  shape = each(
+    Shape { pages: 1, journal: 2, gap_every: 1 },
+    Shape { pages: 2, journal: 3, gap_every: 2 },
+    Shape { pages: 3, journal: 4, gap_every: 1 },
+    Shape { pages: 2, journal: 5, gap_every: 3 },
+  )
+  layout = shape.layout()
+  var engine = new_store(layout), step = 0
+  while engine.counters.moves <= layout.places() * layout.slot_count() {
+    pages = nth_commit(layout, step)
+    var bytes = 0
+    loop {
+      var attempt = copy engine
+      if commit_until_cut(edit attempt, pages, bytes) { break }
+      expect_recovery(attempt)
+      bytes += 1
+    }
+
+    commit(edit engine, pages)
+    step += 1
+  }
+}
+
+test "a cut at every byte of a different commit that follows a cut" {
+  set_time_limit(120s)
+  layout = Shape { pages: 2, journal: 4, gap_every: 2 }.layout()
+  var engine = new_store(layout)
+  for step in 0..each(0..10) { commit(edit engine, nth_commit(layout, step)) }
+
+  // The first cut is in the middle of each slot write in turn.
+  first_cut = each(0..6) * record.slot_size(layout) + 20
+  _ = commit_until_cut(edit engine, [page(0, [1, 1]), page(1, [2, 2])], first_cut)
+
+  var bytes = 0
+  loop {
+    var attempt = copy engine
+    if commit_until_cut(edit attempt, [page(1, [3, 3]), page(0, [4, 4])], bytes) { break }
+    expect_recovery(attempt)
+    bytes += 1
+  }
+}
+
+test "cuts may come one after another" (shape: Shape, attempts: List<(Change, u8)>) {
+  var engine = new_store(shape.layout())
+  for (change, power) in attempts {
+    _ = commit_until_cut(edit engine, change.pages(shape.layout()), Int(power) * 7 % 400)
+  }
+
+  expect_recovery(engine)
+}
+
+// A chip writes in order, but a disk may keep any of a batch's slots.
+test "the entries of two abandoned commits don't add up to a whole one" {
+  layout = Shape { pages: 2, journal: 4, gap_every: 4 }.layout()
+  var first = new_store(layout), second = new_store(layout)
+  var slots = copy first.chip.slots
+  commit(edit first, [page(0, [1, 1]), page(1, [1, 1])])
+  commit(edit second, [page(0, [2, 2]), page(1, [2, 2])])
+  slots[2] = first.chip.slots[2]
+  slots[3] = second.chip.slots[3]
+
+  expect contents(Store.mount(layout, Chip.new(9, slots))) == [[0, 0], [0, 0]]
+}

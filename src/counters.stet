@@ -51,6 +51,10 @@ pub fn Counters.after_commit(self, size: Size) -> Counters {
   claim result.layout == @layout and result.rotation == @rotation
   claim result.writes == @writes + size and result.moves == @moves
 
+  // A commit and the notes of its moves take at most half of the journal, so two commits in a row
+  // have no position in common.
+  claim 2 * (size + result.moves_due()) <= @layout.journal
+
   Counters { ..self, writes: @writes + size }
 }
 

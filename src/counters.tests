@@ -1,4 +1,4 @@
-const small = Layout { pages: 3, page_size: 1, journal: 4, gap_every: 3 }
+const small = Layout { pages: 3, page_size: 1, journal: 8, gap_every: 3 }
 
 test "a move is due once the set number of writes has passed" {
   two = Counters.new(small).after_commit(2)

@@ -34,7 +34,7 @@ pub fn applied(take model: List<List<u8>>, pages: [Page]) -> List<List<u8>> {
 
 // A generated chip, small enough that the gap laps it within a few commits.
 pub data Shape { pages: Int, journal: Int, gap_every: Int }
-  where 1 <= pages <= 4 and 2 <= journal <= 7 and 1 <= gap_every <= 4
+  where 1 <= pages <= 4 and 4 <= journal <= 13 and 1 <= gap_every <= 4
 
 pub fn Shape.layout(self) -> Layout {
   Layout { pages: @pages, page_size: 2, journal: @journal, gap_every: @gap_every }

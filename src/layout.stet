@@ -3,7 +3,7 @@ import ./rotation { RingSize }
 
 // These keep the numbers of slots and pages within the 16 bits that the journal has for them.
 pub type PageCount = Int where 1 <= it <= 32_768
-pub type JournalSize = Int where 2 <= it <= 16_384
+pub type JournalSize = Int where 4 <= it <= 16_384
 
 pub type PageSize = Int where 1 <= it <= 4096
 pub type Interval = Int where 1 <= it <= 1_000_000_000
@@ -16,5 +16,6 @@ pub fn Layout.places(self) -> RingSize { @pages + @journal }
 
 pub fn Layout.slot_count(self) -> Size { @places() + 1 }
 
-// Half of the journal, so that a commit never writes over the one before it.
-pub fn Layout.largest_commit(self) -> Size { @journal / 2 }
+// Each page takes an entry in the journal, and may earn a move that takes a note. So a commit uses
+// at most half of the journal, and the next one starts on other positions.
+pub fn Layout.largest_commit(self) -> Size { @journal / 4 }

@@ -1,7 +1,7 @@
 import ./layout { Layout }
 
-// Pages 0 and 1 start in slots 0 and 1, the journal in slots 2 to 5, and the gap in slot 6.
-const small = Layout { pages: 2, page_size: 1, journal: 4, gap_every: 2 }
+// Pages 0 and 1 start in slots 0 and 1, the journal in slots 2 to 9, and the gap in slot 10.
+const small = Layout { pages: 2, page_size: 1, journal: 8, gap_every: 2 }
 
 fn page(number: Size) -> Page { Page { number, contents: [9] } }
 
@@ -17,12 +17,12 @@ test "a move follows the set number of writes, and a journal slot isn't copied" 
   var plan = Plan.new(Counters.new(small))
   plan.commit([page(1), page(0)])
   expect plan.slots() == [[2, 3], [1, 0], [4]]
-  expect plan.counters.rotation.gap == 5
+  expect plan.counters.rotation.gap == 9
 }
 
 test "a page is copied into the gap before the move is noted" {
   var counters = Counters.new(small)
-  for _ in 0..4 { counters = counters.after_commit(2).after_move() }
+  for _ in 0..8 { counters = counters.after_commit(2).after_move() }
 
   var plan = Plan.new(counters.after_commit(2))
   plan.finish([])

@@ -1,6 +1,6 @@
 import codec
 
-const small = Layout { pages: 3, page_size: 2, journal: 4, gap_every: 1 }
+const small = Layout { pages: 3, page_size: 2, journal: 8, gap_every: 1 }
 
 fn empty_slot() -> List<u8> { List.filled(slot_size(small), u8(0)) }
 
@@ -21,7 +21,7 @@ test "each kind of record reads back" {
 test "an entry's bytes are as documented" {
   slot = Record.entry(sample_entry()).encode(empty_slot())
   expect codec.hex(slot[..slot.size - 5])
-    == "01" + "02" + "00000006" + "0000000000000001" + "0000000000000001" + "0002aabbccdd00020708"
+    == "01" + "02" + "0000000a" + "0000000000000001" + "0000000000000001" + "0002aabbccdd00020708"
 }
 
 test "a record that doesn't fit the layout reads as blank" {

@@ -50,10 +50,10 @@ fn nth_commit(layout: Layout, step: Int) -> List<Page> {
 test "a cut at every byte of every commit, until every page has been in every slot" {
   set_time_limit(120s)
   shape = each(
-    Shape { pages: 1, journal: 2, gap_every: 1 },
-    Shape { pages: 2, journal: 3, gap_every: 2 },
-    Shape { pages: 3, journal: 4, gap_every: 1 },
-    Shape { pages: 2, journal: 5, gap_every: 3 },
+    Shape { pages: 1, journal: 4, gap_every: 1 },
+    Shape { pages: 2, journal: 5, gap_every: 2 },
+    Shape { pages: 3, journal: 8, gap_every: 1 },
+    Shape { pages: 2, journal: 9, gap_every: 3 },
   )
   layout = shape.layout()
   var engine = new_store(layout), step = 0
@@ -74,9 +74,9 @@ test "a cut at every byte of every commit, until every page has been in every sl
 
 test "a cut at every byte of a different commit that follows a cut" {
   set_time_limit(120s)
-  layout = Shape { pages: 2, journal: 4, gap_every: 2 }.layout()
+  layout = Shape { pages: 2, journal: 8, gap_every: 2 }.layout()
   var engine = new_store(layout)
-  for step in 0..each(0..10) { commit(edit engine, nth_commit(layout, step)) }
+  for step in 0..each(0..16) { commit(edit engine, nth_commit(layout, step)) }
 
   // The first cut is in the middle of each slot write in turn.
   first_cut = each(0..6) * record.slot_size(layout) + 20
@@ -102,7 +102,7 @@ test "cuts may come one after another" (shape: Shape, attempts: List<(Change, u8
 
 // A chip writes in order, but a disk may keep any of a batch's slots.
 test "the entries of two abandoned commits don't add up to a whole one" {
-  layout = Shape { pages: 2, journal: 4, gap_every: 4 }.layout()
+  layout = Shape { pages: 2, journal: 8, gap_every: 4 }.layout()
   var first = new_store(layout), second = new_store(layout)
   var slots = copy first.chip.slots
   commit(edit first, [page(0, [1, 1]), page(1, [1, 1])])

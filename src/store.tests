@@ -1,6 +1,6 @@
 import ./helpers { Change, Shape, applied, commit, contents, new_store, page, restarted }
 
-const small = Layout { pages: 3, page_size: 2, journal: 4, gap_every: 3 }
+const small = Layout { pages: 3, page_size: 2, journal: 8, gap_every: 3 }
 
 test "a new chip reads as zeros, and a short page is padded" {
   var engine = new_store(small)
@@ -46,4 +46,42 @@ test "every slot that changes is handed over to be saved" (shape: Shape, changes
 
     expect saved == engine.chip.slots
   }
+}
+
+// One slot may take the journal's records in two commits in a row, if the gap passes it between
+// them.
+test "no slot takes bookkeeping in three commits in a row" {
+  layout = Layout {
+    pages: each(1, 4, 30),
+    page_size: 2,
+    journal: each(4..=12),
+    gap_every: each(1..=3),
+  }
+
+  pages = Change { first: 0, size: u8(each(0..3)), value: 1 }.pages(layout)
+  var engine = new_store(layout), streaks = List.filled(layout.slot_count(), 0)
+  for _ in 0..200 {
+    var used = Set<Size>()
+    engine.commit(pages, (chip, slots) => {
+      for slot in slots {
+        if record.decode(layout, chip.slots[slot].bytes) is not :page(_, _) { used.add(slot) }
+      }
+    })
+
+    for slot in 0..streaks.size {
+      streaks[slot] = if used.has(slot) { streaks[slot] + 1 } else { 0 }
+      expect streaks[slot] < 3
+    }
+  }
+}
+
+test "one hot page wears every slot alike" {
+  layout = Layout { pages: 20, page_size: 1, journal: 8, gap_every: 5 }
+  var engine = new_store(layout)
+  for _ in 0..layout.places() * layout.slot_count() * layout.gap_every {
+    commit(edit engine, [page(3, [1])])
+  }
+
+  wear = engine.chip.slots.map(slot => slot.wear).sorted()
+  expect wear[wear.size - 1] * 100 <= wear[0] * 105
 }

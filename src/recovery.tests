@@ -1,6 +1,6 @@
 import ./chip { PowerCut }
 import ./helpers { Change, Shape, applied, commit, contents, new_store, page, restarted }
-import ./store { Store }
+import ./store { Store, WornOut }
 
 // Tries a commit that has power for only so many bytes, and restarts. Returns whether it finished.
 fn commit_until_cut(edit engine: Store, pages: [Page], bytes: Size) -> Bool {
@@ -111,4 +111,13 @@ test "the entries of two abandoned commits don't add up to a whole one" {
   slots[3] = second.chip.slots[3]
 
   expect contents(Store.mount(layout, Chip.new(9, slots))) == [[0, 0], [0, 0]]
+}
+
+test "a commit whose own slot was worn out by a cut is still read from the journal" {
+  layout = Shape { pages: 2, journal: 4, gap_every: 4 }.layout()
+  var engine = new_store(layout, endurance: 1)
+  _ = commit_until_cut(edit engine, [page(1, [5, 5])], record.slot_size(layout) + 3)
+
+  expect commit(edit engine, []) fails WornOut { slot: 1 }
+  expect contents(engine) == [[0, 0], [5, 5]]
 }

@@ -38,6 +38,12 @@ DamagedPage is Shown {
   fn text(self) -> LogLine { "page {@page} is damaged" }
 }
 
+pub type WornOut { pub readonly slot: Size }
+
+WornOut is Shown {
+  fn text(self) -> LogLine { "slot {@slot} is worn out, so the commit wasn't made" }
+}
+
 // A chip as it leaves the factory: every page is zeros, and nothing is worn.
 pub fn format(layout: Layout, endurance: Endurance) -> Chip {
   counters = Counters.new(layout)
@@ -91,6 +97,7 @@ pub fn Store.commit<E>(edit self, pages: [Page], save: fn(Chip, [Size]) fails E)
   var plan = Plan.new(@counters)
   plan.finish(@stranded)
   if not pages.is_empty() { plan.commit(pages.map(page => padded(layout, page))) }
+  check_wear(plan, @chip)
 
   @is_interrupted = true
   carry_out(plan, edit @chip, save)
@@ -115,6 +122,18 @@ fn check_commit(layout: Layout, pages: [Page]) {
 
     if seen.has(page.number) { fail Refusal.repeated_page(page.number) }
     seen.add(page.number)
+  }
+}
+
+// A commit only starts if the chip can take all of it, along with the moves that it earns.
+fn check_wear(plan: Plan, chip: Chip) {
+  var planned = Map<Size, Int>()
+  for batch in plan.batches {
+    for write in batch {
+      edit count = planned.get_or_insert(write.slot, 0)
+      count += 1
+      if count > chip.writes_left(write.slot) { fail WornOut { slot: write.slot } }
+    }
   }
 }
 

@@ -85,3 +85,23 @@ test "one hot page wears every slot alike" {
   wear = engine.chip.slots.map(slot => slot.wear).sorted()
   expect wear[wear.size - 1] * 100 <= wear[0] * 105
 }
+
+test "a slot takes exactly as many writes as it tolerates" {
+  var engine = new_store(Layout { ..small, gap_every: 100 }, endurance: 5)
+  for value in 1..=5 { commit(edit engine, [page(2, [u8(value)])]) }
+  expect commit(edit engine, [page(2, [6])]) fails WornOut { slot: 2 }
+
+  commit(edit engine, [page(0, [6])])
+  expect contents(engine) == [[6, 0], [0, 0], [5, 0]]
+}
+
+test "wearing out changes nothing" (shape: Shape, change: Change, endurance: u8) {
+  var engine = new_store(shape.layout(), 1 + Int(endurance) % 30)
+  loop {
+    before = copy engine
+    commit(edit engine, change.pages(shape.layout())) catch WornOut(_) {
+      expect engine == before
+      return
+    }
+  }
+}

@@ -14,9 +14,37 @@ JournalLost is Shown {
 }
 
 pub fn recover(layout: Layout, chip: Chip) -> State {
+  records = chip.slots.map(slot => record.decode(layout, slot.bytes))
+  state = read_journal(records)
+  counters = state.counters
+
+  // A damaged entry looks just like a torn one. But pages only reach their own slots after their
+  // entries are whole, so pages that are ahead of the journal give the damage away.
+  ahead = versions_ahead(records, counters)
+  if ahead.is_empty() { return state }
+
+  // They can stand in for the entries, if they're exactly the next commit.
+  is_next_commit = counters.moves_due() == 0
+    and ahead.size <= layout.largest_commit()
+    and ahead.all(version => version == counters.writes + ahead.size)
+  if not is_next_commit { fail JournalLost {} }
+  State { counters: counters.after_commit(ahead.size), stranded: [] }
+}
+
+fn versions_ahead(records: [Record], counters: Counters) -> List<Size> {
+  var versions = List<Size>()
+  for number in 0..counters.layout.pages {
+    if records[counters.page_slot(number)] is :page(_, version) and version > counters.writes {
+      versions.push(version)
+    }
+  }
+
+  versions
+}
+
+fn read_journal(records: [Record]) -> State {
   // The journal has no fixed address, so it's found by looking in every slot. Counters only go in
   // the journal once all that came before them is in its own slot, so the newest can be trusted.
-  records = chip.slots.map(slot => record.decode(layout, slot.bytes))
   newest = records.filter_map(counters_in).max_by(counters => counters.sequence())
     else fail JournalLost {}
 

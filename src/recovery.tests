@@ -1,6 +1,6 @@
 import ./chip { PowerCut }
 import ./helpers { Change, Shape, applied, commit, contents, new_store, page, restarted }
-import ./store { Store, WornOut }
+import ./store { DamagedPage, Store, WornOut }
 
 // Tries a commit that has power for only so many bytes, and restarts. Returns whether it finished.
 fn commit_until_cut(edit engine: Store, pages: [Page], bytes: Size) -> Bool {
@@ -120,4 +120,59 @@ test "a commit whose own slot was worn out by a cut is still read from the journ
 
   expect commit(edit engine, []) fails WornOut { slot: 1 }
   expect contents(engine) == [[0, 0], [5, 5]]
+}
+
+fn with_damage(engine: Store, slot: Size) -> Store {
+  var slots = copy engine.chip.slots
+  slots[slot].bytes[12] ^= 1
+  Store.mount(engine.layout(), Chip.new(engine.chip.endurance, slots))
+}
+
+fn readable(engine: Store) -> List<List<u8>?> {
+  var pages = List<List<u8>?>()
+  for number in 0..engine.layout().pages {
+    pages.push(engine.read(number) catch DamagedPage(_) { none })
+  }
+
+  pages
+}
+
+test "one damaged slot costs at most the page in it" (shape: Shape, changes: List<Change>) {
+  layout = shape.layout()
+  var engine = new_store(layout)
+  for change in changes { commit(edit engine, change.pages(layout)) }
+
+  for slot in 0..layout.slot_count() {
+    var damaged = with_damage(engine, slot)
+    expect damaged.counters.writes == engine.counters.writes
+    for number, found in readable(damaged) {
+      expect found == engine.read(number)
+        or (found is none and engine.counters.page_slot(number) == slot)
+    }
+
+    commit(edit damaged, [page(0, [8, 8])])
+    expect restarted(damaged).read(0) == [8, 8]
+  }
+}
+
+test "a damaged page stays damaged as it moves, until it's written again" {
+  var engine = with_damage(new_store(Shape { pages: 2, journal: 4, gap_every: 1 }.layout()), 1)
+  for _ in 0..50 {
+    commit(edit engine, [page(0, [1, 1])])
+    expect readable(restarted(engine)) == [[1, 1], none]
+  }
+
+  commit(edit engine, [page(1, [2, 2])])
+  expect contents(engine) == [[1, 1], [2, 2]]
+}
+
+test "half a commit isn't shown when its entries are damaged too" {
+  layout = Shape { pages: 2, journal: 8, gap_every: 4 }.layout()
+  var engine = new_store(layout)
+  _ = commit_until_cut(
+    edit engine,
+    [page(0, [1, 1]), page(1, [1, 1])],
+    3 * record.slot_size(layout),
+  )
+  expect with_damage(engine, 3) fails JournalLost {}
 }

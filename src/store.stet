@@ -53,8 +53,7 @@ pub fn format(layout: Layout, endurance: Endurance) -> Chip {
     records[counters.page_slot(number)] = :page(page, 0)
   }
 
-  // The last position is the one just before where the first commit will go.
-  records[counters.journal_slot(layout.journal - 1)] = :moved(counters)
+  for position in 0..layout.journal { records[counters.journal_slot(position)] = :moved(counters) }
 
   erased = List.filled(record.slot_size(layout), u8(0))
   Chip.new(endurance, records.map(held => Slot { bytes: held.encode(erased), wear: 0 }))

@@ -1,0 +1,47 @@
+import system { FakeDisk }
+import ./chip { PowerCut }
+import ./helpers { commit, new_store, page, restarted }
+
+with Fs, Disk, FileInfo, FileControl = FakeDisk.new()
+
+const small = Layout { pages: 3, page_size: 2, journal: 8, gap_every: 2 }
+
+test "the file holds just what a chip in memory would, even after a cut" {
+  create("chip", small, 1000)
+  var expected = new_store(small, 1000), image = Image.open("chip")
+  for step in 0..40 {
+    pages = [page(step % 3, [u8(step)])]
+    image.commit(pages)
+    commit(edit expected, pages)
+  }
+
+  bytes = each(0, 1, 36, 37, 38, 100, 150)
+  pages = [page(0, [1]), page(1, [2])]
+  image.cut_power_after(bytes)
+  expected.cut_power_after(bytes)
+  expect image.commit(pages) fails PowerCut {}
+  expect commit(edit expected, pages) fails PowerCut {}
+
+  _ = take image
+  expect snapshot("chip") == restarted(expected)
+}
+
+test "a file that's damaged is refused" {
+  create("chip", small, 1000)
+  whole = io.read("chip")
+
+  io.save("chip", whole[..10])
+  expect snapshot("chip") fails BadImage.not_a_chip
+
+  io.save("chip", whole[..whole.size - 1])
+  expect snapshot("chip") fails BadImage.wrong_size
+
+  var damaged = copy whole
+  damaged[label_size] = 0xff
+  io.save("chip", damaged)
+  expect snapshot("chip") fails BadImage.bad_wear
+
+  damaged[each(0..label_size)] ^= 1
+  io.save("chip", damaged)
+  expect snapshot("chip") fails BadImage.not_a_chip
+}

@@ -8,6 +8,7 @@ import ./image { BadImage, Image }
 import ./layout { Interval, JournalSize, Layout, PageCount, PageSize }
 import ./record { Page }
 import ./recovery { JournalLost }
+import ./report
 import ./store { DamagedPage, Refusal, WornOut }
 
 // Keeps pages on a simulated memory chip, and spreads their wear by circling them past a gap.
@@ -16,6 +17,7 @@ type Command =
   | write(chip: cli.File, changes: Changes, Power)  // commit each PAGE=HEX, all or nothing
   | read(chip: cli.File, pages: List<Size>)         // print these pages, or all, as PAGE=HEX
   | recover(chip: cli.File, Power)                  // finish what a power cut left undone
+  | report(chip: cli.File)                          // show the wear on every slot
 
 type Changes = List<Text> where it.size > 0
 
@@ -87,6 +89,7 @@ fn run(command: Command) -> u8 {
     :write(chip, changes, power) => write(chip.path(), changes, power)
     :read(chip, pages) => return read(chip.path(), pages)
     :recover(chip, power) => write(chip.path(), [], power)
+    :report(chip) => io.write_stdout(report.report(image.snapshot(chip.path())))
   }
 
   0

@@ -68,6 +68,18 @@ test "a commit happens with the last byte of its last entry" with scenarios {
   })
 }
 
+test "wear is kept between runs, and looking at a chip doesn't wear it" with scenarios {
+  with_chip(() => {
+    for _ in 0..3 { _ = printed("write chip 1=01") }
+    _ = run_command("write chip 1=02 --cut-after 44")
+    before = read_file_bytes("chip")
+
+    expect printed("report chip").contains("\n   1  page 1        4  #")
+    _ = printed("read chip")
+    expect read_file_bytes("chip") == before
+  })
+}
+
 test "a worn-out chip refuses the commit, and can still be read" with scenarios {
   with_chip(() => {
     _ = printed("format frail --page-size 1 --endurance 1")

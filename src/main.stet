@@ -9,15 +9,17 @@ import ./layout { Interval, JournalSize, Layout, PageCount, PageSize }
 import ./record { Page }
 import ./recovery { JournalLost }
 import ./report
+import ./station { Kinds, Station }
 import ./store { DamagedPage, Refusal, WornOut }
 
 // Keeps pages on a simulated memory chip, and spreads their wear by circling them past a gap.
 type Command =
-  | format(chip: cli.File, Format)                  // make a new chip, whose pages are zeros
+  | format(chip: cli.File, Format)  // make a new chip, whose pages are zeros
   | write(chip: cli.File, changes: Changes, Power)  // commit each PAGE=HEX, all or nothing
-  | read(chip: cli.File, pages: List<Size>)         // print these pages, or all, as PAGE=HEX
-  | recover(chip: cli.File, Power)                  // finish what a power cut left undone
-  | report(chip: cli.File)                          // show the wear on every slot
+  | read(chip: cli.File, pages: List<Size>)  // print these pages, or all, as PAGE=HEX
+  | recover(chip: cli.File, Power)  // finish what a power cut left undone
+  | report(chip: cli.File)  // show the wear on every slot
+  | station(chip: cli.File, Shift)  // commit random faults to the counters, and print them
 
 type Changes = List<Text> where it.size > 0
 
@@ -33,7 +35,15 @@ data Power {
   cut_after: Size?,  // cut the power once this many bytes have reached the chip
 }
 
+data Shift {
+  faults: Size = 1000,  // how many faults happen
+  kinds: Kinds = 3,     // how many fault counters there are, besides the total
+  seed: Int = 1,        // picks each fault's kind
+  cut_after: Size?,     // cut the power once this many bytes have reached the chip
+}
+
 Command is cli.Cli
+Shift is cli.Cli { cut_after as "--cut-after BYTES" }
 Power is cli.Cli { cut_after as "--cut-after BYTES" }
 
 type BadChange { position: Int }
@@ -80,6 +90,14 @@ fn read(path: Path, wanted: [Size]) -> u8 {
   exit_code
 }
 
+fn run_station(path: Path, shift: Shift) {
+  var chip = Image.open(path)
+  var machine = Station.new(chip.engine.layout(), shift.kinds, shift.seed)
+  chip.cut_power_after(shift.cut_after)
+  for _ in 0..shift.faults { chip.commit(machine.next_fault(chip.engine)) }
+  io.write_stdout(machine.counts(chip.engine))
+}
+
 fn run(command: Command) -> u8 {
   match command {
     :format(chip, options) => {
@@ -90,6 +108,7 @@ fn run(command: Command) -> u8 {
     :read(chip, pages) => return read(chip.path(), pages)
     :recover(chip, power) => write(chip.path(), [], power)
     :report(chip) => io.write_stdout(report.report(image.snapshot(chip.path())))
+    :station(chip, shift) => run_station(chip.path(), shift)
   }
 
   0
@@ -114,9 +133,11 @@ fn main() -> u8 {
       io.Error(e) => complain(:file, "{e}")
       BadChange(e) => complain(:request, "change {e.position} isn't PAGE=HEX, such as 3=00ff")
       Refusal(e) => complain(:request, "{e}")
+      station.Problem(e) => complain(:request, "{e}")
       PowerCut(_) => complain(:power_cut, "the power was cut")
       WornOut(e) => complain(:worn_out, "{e}")
       BadImage(e) => complain(:damaged, "{e}")
+      DamagedPage(e) => complain(:damaged, "{e}")
       JournalLost(e) => complain(:damaged, "{e}")
     }
   }

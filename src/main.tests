@@ -80,6 +80,15 @@ test "wear is kept between runs, and looking at a chip doesn't wear it" with sce
   })
 }
 
+test "the station's counts carry on from one run to the next" with scenarios {
+  with_chip(() => {
+    expect printed("station chip --kinds 1 --faults 30") == "fault 1: 30\ntotal: 30\n"
+    expect run_command("station chip --kinds 1 --cut-after 90") == failure(3, "the power was cut")
+    expect printed("station chip --kinds 1 --faults 0") == "fault 1: 31\ntotal: 31\n"
+    expect run_command("station chip").exit_code == 2
+  })
+}
+
 test "a worn-out chip refuses the commit, and can still be read" with scenarios {
   with_chip(() => {
     _ = printed("format frail --page-size 1 --endurance 1")
@@ -115,6 +124,7 @@ test "whatever the real disk does, a commit is all or nothing" with scenarios {
 }
 
 table Concurrent | arguments: Str {
+  station        | "station chip --kinds 2 --faults 2"
   write          | "write chip 0=01 1=02"
   other_write    | "write chip 1=03 2=04"
   read           | "read chip"

@@ -25,3 +25,9 @@ expect "$held" "$value"
 "$PROGRAM" write large 0=01 32767=02
 expect "$("$PROGRAM" read large | wc -l)" 32768
 expect "$("$PROGRAM" read large 32767 | cut -c 1-10)" 32767=0200
+
+# Stations that run at the same time lose none of each other's faults.
+"$PROGRAM" format shared
+for seed in 1 2 3 4; do "$PROGRAM" station shared --faults 50 --seed "$seed" > /dev/null & done
+wait
+expect "$("$PROGRAM" station shared --faults 0 | tail -n 1)" "total: 200"

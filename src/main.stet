@@ -4,6 +4,7 @@ import codec
 import io
 import system
 import ./chip { Endurance, PowerCut }
+import ./forecast { forecast }
 import ./image { BadImage, Image }
 import ./layout { Interval, JournalSize, Layout, PageCount, PageSize }
 import ./record { Page }
@@ -20,6 +21,7 @@ type Command =
   | recover(chip: cli.File, Power)  // finish what a power cut left undone
   | report(chip: cli.File)  // show the wear on every slot
   | station(chip: cli.File, Shift)  // commit random faults to the counters, and print them
+  | forecast(chip: cli.File, Outlook)  // run the station on a copy until it wears out
 
 type Changes = List<Text> where it.size > 0
 
@@ -40,6 +42,12 @@ data Shift {
   kinds: Kinds = 3,     // how many fault counters there are, besides the total
   seed: Int = 1,        // picks each fault's kind
   cut_after: Size?,     // cut the power once this many bytes have reached the chip
+}
+
+data Outlook {
+  faults: Size?,     // stop after this many faults
+  kinds: Kinds = 3,  // how many fault counters there are, besides the total
+  seed: Int = 1,     // picks each fault's kind
 }
 
 Command is cli.Cli
@@ -109,6 +117,10 @@ fn run(command: Command) -> u8 {
     :recover(chip, power) => write(chip.path(), [], power)
     :report(chip) => io.write_stdout(report.report(image.snapshot(chip.path())))
     :station(chip, shift) => run_station(chip.path(), shift)
+    :forecast(chip, outlook) => {
+      engine = image.snapshot(chip.path())
+      io.write_stdout(forecast(engine, outlook.kinds, outlook.seed, outlook.faults))
+    }
   }
 
   0

@@ -76,6 +76,7 @@ test "wear is kept between runs, and looking at a chip doesn't wear it" with sce
 
     expect printed("report chip").contains("\n   1  page 1        4  #")
     _ = printed("read chip")
+    expect printed("forecast chip --kinds 2 --faults 9").starts_with("nothing wears out in 9 more")
     expect read_file_bytes("chip") == before
   })
 }

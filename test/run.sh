@@ -20,14 +20,18 @@ for bytes in $(seq 0 5 450); do
 done
 expect "$held" "$value"
 
-# The chip with the most slots.
-"$PROGRAM" format large --pages 32768 --journal 16384 --gap-every 1
-"$PROGRAM" write large 0=01 32767=02
-expect "$("$PROGRAM" read large | wc -l)" 32768
-expect "$("$PROGRAM" read large 32767 | cut -c 1-10)" 32767=0200
-
 # Stations that run at the same time lose none of each other's faults.
 "$PROGRAM" format shared
 for seed in 1 2 3 4; do "$PROGRAM" station shared --faults 50 --seed "$seed" > /dev/null & done
 wait
 expect "$("$PROGRAM" station shared --faults 0 | tail -n 1)" "total: 200"
+
+# A station that's killed leaves counts that add up.
+for delay in 0.02 0.05 0.1; do
+  "$PROGRAM" station shared --faults 1000000 > /dev/null &
+  sleep "$delay"
+  kill -9 $!
+  wait $! 2> err || true
+  "$PROGRAM" station shared --faults 0 > counts
+  expect "total: $(awk '/^fault/ { sum += $3 } END { print sum }' counts)" "$(tail -n 1 counts)"
+done

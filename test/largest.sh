@@ -1,0 +1,23 @@
+#!/bin/sh
+# Takes the largest chip, a file of 200 MB, through its largest commit and a power cut.
+set -eu
+trap 'rm -f chip' EXIT
+
+expect() {
+  [ "$1" = "$2" ] || { echo "expected '$2', but got '$1'"; exit 1; }
+}
+
+"$PROGRAM" format chip --pages 32768 --page-size 4096 --journal 16384 --gap-every 1
+
+# The cut comes just after the commit's 4,096 entries, of 4,131 bytes each.
+code=0
+"$PROGRAM" write chip $(seq -f %.0f=ff 28672 32767) --cut-after $((4096 * 4131 + 5)) 2> err || code=$?
+expect "$code" 3
+expect "$("$PROGRAM" report chip | sed -n 3p)" \
+  "unfinished: 4,096 pages only in the journal, 4,096 moves due"
+
+"$PROGRAM" recover chip
+expect "$("$PROGRAM" report chip | sed -n 2p)" "start 0, gap 45056, after 4,096 writes and 4,096 moves"
+expect "$("$PROGRAM" read chip | grep -c =ff00)" 4096
+expect "$("$PROGRAM" station chip --faults 10 | tail -n 1)" "total: 10"
+expect "$("$PROGRAM" forecast chip --faults 1000 | sed -n 1p)" "nothing wears out in 1,000 more faults"

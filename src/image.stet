@@ -68,16 +68,17 @@ fn save(file: io.File, chip: Chip, slots: [Size]) {
 }
 
 fn load(file: io.File) -> Store {
+  // A run that was killed may have left writes that the disk could still lose. Nothing may be shown
+  // from those, or built on them.
+  claim if succeeds { io.File.sync returned _ }
+
   label = file.read_exact(0, label_size) else fail BadImage.not_a_chip
   (layout, endurance) = decode_label(label) else fail BadImage.not_a_chip
   cell_size = wear_size + record.slot_size(layout)
   cells_size = layout.slot_count() * cell_size
   if file.size() != label_size + cells_size { fail BadImage.wrong_size }
 
-  // A run that was killed may have left writes that the disk could still lose. Nothing may be shown
-  // from those, or built on them.
   file.sync()
-
   cells = file.read_exact(label_size, cells_size) else fail BadImage.wrong_size
   slots = cells.chunks(cell_size).map(decode_cell)
   if slots.any(slot => slot.wear > endurance) { fail BadImage.bad_wear }

@@ -18,3 +18,18 @@
 5. No address is rewritten on every commit to keep the counters or the journal.
 6. No slot is written more often than it tolerates, and a worn-out chip can still be read.
 7. The report shows every write that each slot has taken.
+
+## Other rules that a user would notice
+- A commit that ends in a cut or a disk error may still have happened. `read` says which.
+- A commit is refused whole if any slot that it or its moves would write is too worn. Commits to
+  other pages go on until the gap or the journal needs that slot.
+- Formatting doesn't count as wear. A write that's cut counts, once any byte of it has landed.
+- A journal slot isn't copied when it moves into the gap, since the move's note replaces its contents.
+- A damaged page stays damaged until it's written again, and `read` still prints the other pages.
+- One damaged slot costs at most the page in it. If the latest commit's entries and its pages are
+  both incomplete or damaged, the chip is refused, since it could only show half of that commit.
+- After the real disk reports an error, the next run trusts what the system says the file holds.
+- `format` never replaces a file. Runs on one chip take turns, and `station` holds it until it ends.
+- `station` keeps the faults that it committed before a cut or wear stopped it, but doesn't print them.
+- The upper limits on pages, the journal and endurance come from the widths of the fields on the chip.
+  A page holds at most 4,096 bytes, since a whole chip is read into memory.

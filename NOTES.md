@@ -25,7 +25,8 @@
   other pages go on until the gap or the journal needs that slot.
 - Formatting doesn't count as wear. A write that's cut counts, once any byte of it has landed.
 - A journal slot isn't copied when it moves into the gap, since the move's note replaces its contents.
-- A damaged page stays damaged until it's written again, and `read` still prints the other pages.
+- A damaged page stays damaged until it's written again, unless a restart finds its latest contents in
+  the journal or the gap. `read` still prints the other pages.
 - One damaged slot costs at most the page in it. If the latest commit's entries and its pages are
   both incomplete or damaged, the chip is refused, since it could only show half of that commit.
 - After the real disk reports an error, the next run trusts what the system says the file holds.

@@ -113,6 +113,26 @@ test "damage is reported, and the other pages are still printed" with scenarios 
   })
 }
 
+// Page 2 has moved, and the next move has reused its old slot, when the note of its move is
+// damaged.
+test "a page isn't lost with the note of its move" with scenarios {
+  scenarios.run(main, autostart: false, () => {
+    _ = printed("format chip --pages 3 --page-size 1 --journal 8 --gap-every 1")
+    for changes in ["2=77", "0=01", "0=01 1=01", "0=01 1=01", "0=01 1=01"] {
+      _ = printed("write chip {changes}")
+    }
+
+    expect run_command("write chip 0=aa 1=bb --cut-after 252") == failure(3, "the power was cut")
+    var bytes = read_file_bytes("chip") else panic("it was just made")
+    bytes[281] ^= 1
+    write_file("chip", bytes)
+
+    expect printed("read chip") == "0=aa\n1=bb\n2=77\n"
+    expect printed("recover chip") == ""
+    expect printed("read chip") == "0=aa\n1=bb\n2=77\n"
+  })
+}
+
 test "whatever the real disk does, a commit is all or nothing" with scenarios {
   set_time_limit(120s)
 

@@ -15,7 +15,12 @@ JournalLost is Shown {
 
 pub fn recover(layout: Layout, chip: Chip) -> State {
   records = chip.slots.map(slot => record.decode(layout, slot.bytes))
-  state = read_journal(records)
+  var state = with_lost_commit(records, read_journal(records))
+  while has_moved_unnoted(records, state) { state.counters = state.counters.after_move() }
+  state
+}
+
+fn with_lost_commit(records: [Record], take state: State) -> State {
   counters = state.counters
 
   // A damaged entry looks just like a torn one. But pages only reach their own slots after their
@@ -25,7 +30,7 @@ pub fn recover(layout: Layout, chip: Chip) -> State {
 
   // They can stand in for the entries, if they're exactly the next commit.
   is_next_commit = counters.moves_due() == 0
-    and ahead.size <= layout.largest_commit()
+    and ahead.size <= counters.layout.largest_commit()
     and ahead.all(version => version == counters.writes + ahead.size)
   if not is_next_commit { fail JournalLost {} }
   State { counters: counters.after_commit(ahead.size), stranded: [] }
@@ -40,6 +45,19 @@ fn versions_ahead(records: [Record], counters: Counters) -> List<Size> {
   }
 
   versions
+}
+
+// Once a move is noted, the next one reuses the slot that its page left. If that note is then
+// damaged, the journal points to the old slot, and the page's only copy is in what it takes for the
+// gap. No commit begins while a move is due, so that copy can't be out of date. A stranded page
+// doesn't need it.
+fn has_moved_unnoted(records: [Record], state: State) -> Bool {
+  rotation = state.counters.rotation
+  :page(moved, _) = records[rotation.gap] else return false
+  state.counters.moves_due() > 0
+    and rotation.place_in(rotation.neighbor()) == moved.number
+    and not (records[rotation.neighbor()] is :page(left, _) and left.number == moved.number)
+    and not state.stranded.any(page => page.number == moved.number)
 }
 
 fn read_journal(records: [Record]) -> State {

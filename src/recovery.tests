@@ -155,6 +155,90 @@ test "one damaged slot costs at most the page in it" (shape: Shape, changes: Lis
   }
 }
 
+// The chips that a commit leaves if it's cut before each slot write, or in the middle of each, or
+// not at all.
+fn after_each_cut(engine: Store, pages: [Page]) -> List<Store> {
+  slot_size = record.slot_size(engine.layout())
+  var outcomes = List<Store>()
+  loop {
+    var attempt = copy engine, finished = true
+    attempt.cut_power_after(outcomes.size * slot_size / 2)
+    commit(edit attempt, pages) catch PowerCut(_) { finished = false }
+    outcomes.push(restarted(attempt))
+    if finished { return outcomes }
+  }
+}
+
+// The page that this slot has in the journal, if it's an entry of a commit that's still unfinished.
+fn unfinished_entry(engine: Store, slot: Size) -> Page? {
+  :entry(entry) = record.decode(engine.layout(), engine.chip.slots[slot].bytes) else return none
+  if engine.stranded.is_empty() or entry.before.writes + entry.size != engine.counters.writes {
+    return none
+  }
+
+  entry.page
+}
+
+// What the damage spared has to outlast the next commit too, even if that's cut. A damaged page may
+// be found again in the journal, but only with the right contents.
+fn expect_no_further_loss(damaged: Store, truth: [List<u8>]) {
+  spared = readable(damaged)
+  for later in after_each_cut(damaged, [page(0, [8, 8])]) {
+    has_happened = later.counters.writes != damaged.counters.writes
+    for number, found in readable(later) {
+      if has_happened and number == 0 {
+        expect found == [8, 8] and later.counters.writes == damaged.counters.writes + 1
+      } else {
+        expect found == truth[number] or (found is none and spared[number] is none)
+      }
+    }
+  }
+}
+
+fn expect_damage_is_contained(engine: Store, slot: Size) {
+  if unfinished_entry(engine, slot) is not none { return }
+
+  damaged = with_damage(engine, slot)
+  expect damaged.counters.writes == engine.counters.writes
+  for number, found in readable(damaged) {
+    expect found == engine.read(number)
+      or (found is none and engine.counters.page_slot(number) == slot)
+  }
+
+  expect_no_further_loss(damaged, contents(engine))
+}
+
+test "one damaged slot after a cut, at every step of two laps of the gap" {
+  set_time_limit(120s)
+  shape = each(
+    Shape { pages: 1, journal: 4, gap_every: 1 },
+    Shape { pages: 3, journal: 8, gap_every: 1 },
+    Shape { pages: 2, journal: 9, gap_every: 3 },
+    Shape { pages: 4, journal: 12, gap_every: 1 },
+  )
+  layout = shape.layout()
+  var engine = new_store(layout), step = 0
+  while engine.counters.moves <= 2 * layout.slot_count() {
+    pages = nth_commit(layout, step)
+    for outcome in after_each_cut(engine, pages) {
+      for slot in 0..layout.slot_count() { expect_damage_is_contained(outcome, slot) }
+    }
+
+    commit(edit engine, pages)
+    step += 1
+  }
+}
+
+test "one damaged slot after any run of cuts" (shape: Shape, attempts: List<(Change, u8)>) {
+  layout = shape.layout()
+  var engine = new_store(layout)
+  for (change, power) in attempts {
+    _ = commit_until_cut(edit engine, change.pages(layout), Int(power) * 7 % 600)
+  }
+
+  for slot in 0..layout.slot_count() { expect_damage_is_contained(engine, slot) }
+}
+
 test "a damaged page stays damaged as it moves, until it's written again" {
   var engine = with_damage(new_store(Shape { pages: 2, journal: 4, gap_every: 1 }.layout()), 1)
   for _ in 0..50 {

@@ -27,8 +27,10 @@
 - A journal slot isn't copied when it moves into the gap, since the move's note replaces its contents.
 - A damaged page stays damaged until it's written again, unless a restart finds its latest contents in
   the journal or the gap. `read` still prints the other pages.
-- One damaged slot costs at most the page in it. If the latest commit's entries and its pages are
-  both incomplete or damaged, the chip is refused, since it could only show half of that commit.
+- One damaged slot costs at most the page in it, even after a cut. The exception is a journal entry
+  whose page a cut kept from its own slot. That commit was never reported as done, and it's undone,
+  though a page whose slot the cut tore may then read as damaged. If some of its pages had reached their
+  own slots, the chip is refused, since it could only show half of that commit.
 - After the real disk reports an error, the next run trusts what the system says the file holds.
 - `format` never replaces a file. Runs on one chip take turns, and `station` holds it until it ends.
 - `station` keeps the faults that it committed before a cut or wear stopped it, but doesn't print them.

@@ -28,12 +28,27 @@ fn with_lost_commit(records: [Record], take state: State) -> State {
   ahead = versions_ahead(records, counters)
   if ahead.is_empty() { return state }
 
-  // They can stand in for the entries, if they're exactly the next commit.
+  // They can stand in for their entries, if they're of the next commit and the journal still has
+  // the rest of it.
+  size = ahead[0] - counters.writes
   is_next_commit = counters.moves_due() == 0
-    and ahead.size <= counters.layout.largest_commit()
-    and ahead.all(version => version == counters.writes + ahead.size)
+    and size <= counters.layout.largest_commit()
+    and ahead.all(version => version == ahead[0])
   if not is_next_commit { fail JournalLost {} }
-  State { counters: counters.after_commit(ahead.size), stranded: [] }
+
+  found = committed(records, counters, size, surviving_pages(records, counters, size))
+  if ahead.size + found.stranded.size != size { fail JournalLost {} }
+  found
+}
+
+fn surviving_pages(records: [Record], before: Counters, size: Size) -> List<Page> {
+  var pages = List<Page>()
+  for index in 0..size {
+    :entry(entry) = records[before.journal_slot(before.sequence() + index)] else continue
+    if entry.before == before and entry.size == size { pages.push(entry.page) }
+  }
+
+  pages
 }
 
 fn versions_ahead(records: [Record], counters: Counters) -> List<Size> {
@@ -67,7 +82,12 @@ fn read_journal(records: [Record]) -> State {
     else fail JournalLost {}
 
   pages = whole_commit(records, newest) else return State { counters: newest, stranded: [] }
-  counters = newest.after_commit(pages.size)
+  committed(records, newest, pages.size, pages)
+}
+
+// The state after a commit of this size, of which the journal has these pages.
+fn committed(records: [Record], before: Counters, size: Size, pages: [Page]) -> State {
+  counters = before.after_commit(size)
   stranded = pages.filter(page => {
     records[counters.page_slot(page.number)] != :page(page, counters.writes)
   })

@@ -1,5 +1,6 @@
 import ./chip { PowerCut }
 import ./helpers { Change, Shape, applied, commit, contents, new_store, page, restarted }
+import ./record { Entry }
 import ./store { DamagedPage, Store, WornOut }
 
 // Tries a commit that has power for only so many bytes, and restarts. Returns whether it finished.
@@ -169,14 +170,11 @@ fn after_each_cut(engine: Store, pages: [Page]) -> List<Store> {
   }
 }
 
-// The page that this slot has in the journal, if it's an entry of a commit that's still unfinished.
-fn unfinished_entry(engine: Store, slot: Size) -> Page? {
+// The entry in this slot, if it's of the latest commit and its page is nowhere else yet.
+fn stranded_entry(engine: Store, slot: Size) -> Entry? {
   :entry(entry) = record.decode(engine.layout(), engine.chip.slots[slot].bytes) else return none
-  if engine.stranded.is_empty() or entry.before.writes + entry.size != engine.counters.writes {
-    return none
-  }
-
-  entry.page
+  is_latest = entry.before.writes + entry.size == engine.counters.writes
+  if is_latest and engine.stranded.has(entry.page) { entry } else { none }
 }
 
 // What the damage spared has to outlast the next commit too, even if that's cut. A damaged page may
@@ -195,8 +193,30 @@ fn expect_no_further_loss(damaged: Store, truth: [List<u8>]) {
   }
 }
 
-fn expect_damage_is_contained(engine: Store, slot: Size) {
-  if unfinished_entry(engine, slot) is not none { return }
+// The journal has the only copy of one of the commit's pages, and that's damaged. So the commit is
+// undone, unless some of it has reached its own slots.
+fn expect_no_half_commit(engine: Store, slot: Size, entry: Entry, earlier: [List<u8>]) {
+  if engine.stranded.size < entry.size {
+    expect with_damage(engine, slot) fails JournalLost {}
+    return
+  }
+
+  damaged = with_damage(engine, slot)
+  expect damaged.counters == entry.before
+  for number, found in readable(damaged) {
+    held = record.decode(engine.layout(), engine.chip.slots[entry.before.page_slot(number)].bytes)
+    expect found == earlier[number] or (found is none and held is :blank)
+  }
+
+  expect_no_further_loss(damaged, earlier)
+}
+
+// `earlier` is what the pages were before the latest commit.
+fn expect_damage_is_contained(engine: Store, slot: Size, earlier: [List<u8>]) {
+  if stranded_entry(engine, slot) is some(entry) {
+    expect_no_half_commit(engine, slot, entry, earlier)
+    return
+  }
 
   damaged = with_damage(engine, slot)
   expect damaged.counters.writes == engine.counters.writes
@@ -221,7 +241,9 @@ test "one damaged slot after a cut, at every step of two laps of the gap" {
   while engine.counters.moves <= 2 * layout.slot_count() {
     pages = nth_commit(layout, step)
     for outcome in after_each_cut(engine, pages) {
-      for slot in 0..layout.slot_count() { expect_damage_is_contained(outcome, slot) }
+      for slot in 0..layout.slot_count() {
+        expect_damage_is_contained(outcome, slot, contents(engine))
+      }
     }
 
     commit(edit engine, pages)
@@ -231,12 +253,14 @@ test "one damaged slot after a cut, at every step of two laps of the gap" {
 
 test "one damaged slot after any run of cuts" (shape: Shape, attempts: List<(Change, u8)>) {
   layout = shape.layout()
-  var engine = new_store(layout)
+  var engine = new_store(layout), earlier = contents(engine)
   for (change, power) in attempts {
+    before = copy engine
     _ = commit_until_cut(edit engine, change.pages(layout), Int(power) * 7 % 600)
+    if engine.counters.writes != before.counters.writes { earlier = contents(before) }
   }
 
-  for slot in 0..layout.slot_count() { expect_damage_is_contained(engine, slot) }
+  for slot in 0..layout.slot_count() { expect_damage_is_contained(engine, slot, earlier) }
 }
 
 test "a damaged page stays damaged as it moves, until it's written again" {
@@ -259,4 +283,19 @@ test "half a commit isn't shown when its entries are damaged too" {
     3 * record.slot_size(layout),
   )
   expect with_damage(engine, 3) fails JournalLost {}
+}
+
+test "a commit is pieced together from its pages and the entries that are left" {
+  layout = Shape { pages: 2, journal: 8, gap_every: 4 }.layout()
+  var engine = new_store(layout)
+  _ = commit_until_cut(
+    edit engine,
+    [page(0, [1, 1]), page(1, [2, 2])],
+    3 * record.slot_size(layout),
+  )
+
+  // Page 0 is in its own slot, so its entry isn't needed.
+  damaged = with_damage(engine, 2)
+  expect contents(damaged) == [[1, 1], [2, 2]]
+  expect_recovery(damaged)
 }

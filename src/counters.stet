@@ -79,3 +79,48 @@ pub proof fn the_journal_wanders(counters: Counters, earlier: Size, later: Size)
 
   claim counters.journal_slot(earlier) != counters.journal_slot(later)
 }
+
+// Moves can bring the journal back to a slot sooner, but only by one record.
+pub proof fn the_journal_wanders_across_moves(
+  first: Counters,
+  earlier: Size,
+  second: Counters,
+  later: Size,
+) {
+  require second.layout == first.layout
+  require first.moves <= second.moves <= first.moves + first.layout.journal
+  require earlier < later < earlier + first.layout.journal - 1
+
+  claim first.journal_slot(earlier) != second.journal_slot(later)
+
+  is_within_a_lap(first, second)
+  spec journal = first.layout.journal
+  spec step = later % journal - earlier % journal
+  remainders_differ(earlier, later - earlier, journal)
+  prove step == later - earlier or step == later - earlier - journal
+}
+
+proof fn is_within_a_lap(first: Counters, second: Counters) {
+  require second.layout == first.layout
+  require first.moves <= second.moves <= first.moves + first.rotation.size
+
+  spec (was, now) = (first.rotation, second.rotation)
+  claim (now.start == was.start and now.gap <= was.gap)
+    or (now.start == (if was.start + 1 == was.size { 0 } else { was.start + 1 })
+      and now.gap > was.gap)
+
+  remainders_differ(first.moves, second.moves - first.moves, was.size + 1)
+  remainders_differ(first.moves / (was.size + 1), 1, was.size)
+}
+
+proof fn remainders_differ(number: Int, step: Int, divisor: Int) {
+  require number >= 0, 0 <= step < divisor
+
+  claim if number % divisor + step < divisor {
+    (number + step) % divisor == number % divisor + step
+      and (number + step) / divisor == number / divisor
+  } else {
+    (number + step) % divisor == number % divisor + step - divisor
+      and (number + step) / divisor == number / divisor + 1
+  }
+}

@@ -50,19 +50,11 @@ test "every slot that changes is handed over to be saved" (shape: Shape, changes
 
 // One slot may take the journal's records in two commits in a row, if the gap passes it between
 // them.
-test "no slot takes bookkeeping in three commits in a row" {
-  layout = Layout {
-    pages: each(1, 4, 30),
-    page_size: 2,
-    journal: each(4..=12),
-    gap_every: each(1..=3),
-  }
-
-  pages = Change { first: 0, size: u8(each(0..3)), value: 1 }.pages(layout)
+fn expect_bookkeeping_to_wander(layout: Layout, changes: [Change]) {
   var engine = new_store(layout), streaks = List.filled(layout.slot_count(), 0)
-  for _ in 0..200 {
+  for change in changes {
     var used = Set<Size>()
-    engine.commit(pages, (chip, slots) => {
+    engine.commit(change.pages(layout), (chip, slots) => {
       for slot in slots {
         if record.decode(layout, chip.slots[slot].bytes) is not :page(_, _) { used.add(slot) }
       }
@@ -73,6 +65,24 @@ test "no slot takes bookkeeping in three commits in a row" {
       expect streaks[slot] < 3
     }
   }
+}
+
+test "no slot takes bookkeeping in three commits in a row" {
+  layout = Layout {
+    pages: each(1, 4, 30),
+    page_size: 2,
+    journal: each(4..=12),
+    gap_every: each(1..=3),
+  }
+
+  change = Change { first: 0, size: u8(each(0..3)), value: 1 }
+  expect_bookkeeping_to_wander(layout, List.filled(200, change))
+}
+
+test "bookkeeping wanders under any pattern of commits" (shape: Shape, pattern: List<Change>) {
+  var changes = List<Change>()
+  for _ in 0..20 { changes.extend(pattern.first_items(20)) }
+  expect_bookkeeping_to_wander(shape.layout(), changes)
 }
 
 test "one hot page wears every slot alike" {

@@ -3,6 +3,9 @@ import ./chip { Chip }
 import ./counters { Counters }
 import ./layout { Layout }
 import ./record { Page, Record }
+import ./soundness { all_fit, held, is_same_commit, keeps, records_on }
+
+part proofs/recovery
 
 // `stranded` is the latest commit's pages that are in the journal, but not yet in their own slots.
 pub data State { counters: Counters, stranded: List<Page> }
@@ -14,13 +17,32 @@ JournalLost is Shown {
 }
 
 pub fn recover(layout: Layout, chip: Chip) -> State {
+  require chip.slots.size == layout.slot_count()
+
+  // Whatever bytes the slots hold.
+  claim never panics
+  claim terminates
+  claim if succeeds { result.counters.layout == layout }
+
   records = chip.slots.map(slot => record.decode(layout, slot.bytes))
-  var state = with_lost_commit(records, read_journal(records))
-  while has_moved_unnoted(records, state) { state.counters = state.counters.after_move() }
+  var state = with_lost_commit(records, read_journal(layout, records))
+  while has_moved_unnoted(records, state) {
+    decreases state.counters.moves_due()
+    invariant state.counters.layout == layout
+
+    state.counters = state.counters.after_move()
+  }
+
   state
 }
 
 fn with_lost_commit(records: [Record], take state: State) -> State {
+  proved require all_fit(records, state.counters.layout)
+  claim never panics
+  claim terminates
+  claim if succeeds { result.counters.layout == state.counters.layout }
+  claim if has_no_page_ahead(records, state.counters) { succeeds and result == state }
+
   counters = state.counters
 
   // A damaged entry looks just like a torn one. But pages only reach their own slots after their
@@ -42,6 +64,9 @@ fn with_lost_commit(records: [Record], take state: State) -> State {
 }
 
 fn surviving_pages(records: [Record], before: Counters, size: Size) -> List<Page> {
+  proved require all_fit(records, before.layout) and size <= before.layout.largest_commit()
+  claim every page in result { page.fits(before.layout) }
+
   var pages = List<Page>()
   for index in 0..size {
     :entry(entry) = records[before.journal_slot(before.sequence() + index)] else continue
@@ -52,6 +77,10 @@ fn surviving_pages(records: [Record], before: Counters, size: Size) -> List<Page
 }
 
 fn versions_ahead(records: [Record], counters: Counters) -> List<Size> {
+  proved require all_fit(records, counters.layout)
+  claim every version in result { counters.writes < version < record.count_limit }
+  claim if has_no_page_ahead(records, counters) { result.is_empty() }
+
   var versions = List<Size>()
   for number in 0..counters.layout.pages {
     if records[counters.page_slot(number)] is :page(_, version) and version > counters.writes {
@@ -75,18 +104,41 @@ fn has_moved_unnoted(records: [Record], state: State) -> Bool {
     and not state.stranded.any(page => page.number == moved.number)
 }
 
-fn read_journal(records: [Record]) -> State {
-  // The journal has no fixed address, so it's found by looking in every slot. Counters only go in
-  // the journal once all that came before them is in its own slot, so the newest can be trusted.
-  newest = records.filter_map(counters_in).max_by(counters => counters.sequence())
-    else fail JournalLost {}
+fn read_journal(layout: Layout, records: [Record]) -> State {
+  proved require all_fit(records, layout)
+  claim never panics
+  claim terminates
+  claim if succeeds { result.counters.layout == layout }
 
+  newest = newest_counters(records) else fail JournalLost {}
   pages = whole_commit(records, newest) else return State { counters: newest, stranded: [] }
   committed(records, newest, pages.size, pages)
 }
 
+// The journal has no fixed address, so it's found by looking in every slot. Counters only go in
+// the journal once all that came before them is in its own slot, so the newest can be trusted.
+fn newest_counters(records: [Record]) -> Counters? {
+  claim never panics
+  claim terminates
+  claim if result is some(newest) {
+    any found in records { counters_in(found) == newest }
+  }
+
+  claim every found in records {
+    if counters_in(found) is some(other) {
+      result is some(newest) and other.sequence() <= newest.sequence()
+    }
+  }
+
+  records.filter_map(counters_in).max_by(counters => counters.sequence())
+}
+
 // The state after a commit of this size, of which the journal has these pages.
 fn committed(records: [Record], before: Counters, size: Size, pages: [Page]) -> State {
+  proved require all_fit(records, before.layout)
+    and every page in pages { page.fits(before.layout) }
+  claim result.counters == before.after_commit(size) and are_stranded(records, pages, result)
+
   counters = before.after_commit(size)
   stranded = pages.filter(page => {
     records[counters.page_slot(page.number)] != :page(page, counters.writes)
@@ -105,9 +157,25 @@ fn counters_in(found: Record) -> Counters? {
 
 // The commit that started from these counters, unless any of its entries is missing.
 fn whole_commit(records: [Record], before: Counters) -> List<Page>? {
+  proved require all_fit(records, before.layout)
+  claim never panics
+  claim terminates
+  claim (result is not none) == is_whole(records, before)
+  claim if result is some(pages) {
+    are_entries(records, before, pages) and every page in pages { page.fits(before.layout) }
+  }
+
   :entry(first) = records[before.journal_slot(before.sequence())] else return none
   var pages = List<Page>()
   for index in 0..first.size {
+    invariant pages.size == index and every page in pages { page.fits(before.layout) }
+    invariant every at in before.sequence()..before.sequence() + index {
+      held(records, before.journal_slot(at)) is :entry(entry)
+        and entry.before == before
+        and is_same_commit(entry, first)
+        and entry.page == pages[at - before.sequence()]
+    }
+
     :entry(entry) = records[before.journal_slot(before.sequence() + index)] else return none
     if entry.before != before or entry.size != first.size or entry.digest != first.digest {
       return none

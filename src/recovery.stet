@@ -137,7 +137,8 @@ fn newest_counters(records: [Record]) -> Counters? {
 fn committed(records: [Record], before: Counters, size: Size, pages: [Page]) -> State {
   proved require all_fit(records, before.layout)
     and every page in pages { page.fits(before.layout) }
-  claim result.counters == before.after_commit(size) and are_stranded(records, pages, result)
+  claim result.counters.layout == before.layout and result.counters.moves == before.moves
+  claim result.counters.writes == before.writes + size and are_stranded(records, pages, result)
 
   counters = before.after_commit(size)
   stranded = pages.filter(page => {

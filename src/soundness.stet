@@ -18,6 +18,46 @@ pub spec fn keeps(records: [Record], state: State, model: [[u8]]) -> Bool {
     and can_finish(records, state, model)
 }
 
+pub spec fn is_sound(records: [Record], state: State) -> Bool {
+  keeps(records, state, contents_of(records, state))
+}
+
+// What each page is taken to be, or nothing for one that's damaged.
+pub spec fn contents_of(records: [Record], state: State) -> [[u8]] {
+  claim result.size == state.counters.layout.pages
+  claim every number in 0..result.size { result[number] == page_of(records, state, number) }
+
+  range_list(0, state.counters.layout.pages).map(number => page_of(records, state, number))
+}
+
+pub spec fn page_of(records: [Record], state: State, number: Int) -> [u8] {
+  if not (0 <= number < state.counters.layout.pages) { return [] }
+  if state.stranded.first_where(page => page.number == number) is some(page) {
+    return page.contents
+  }
+
+  if held(records, state.counters.page_slot(number)) is :page(page, _) { page.contents } else { [] }
+}
+
+pub proof fn there_is_one_model(records: [Record], state: State, model: [[u8]]) {
+  require keeps(records, state, model)
+
+  claim contents_of(records, state) == model and is_sound(records, state)
+  claim every contents in model { contents.size == state.counters.layout.page_size }
+
+  prove every number in 0..model.size {
+    page_of(records, state, number) == model[number]
+      and model[number].size == state.counters.layout.page_size
+  }
+}
+
+pub spec fn zeros(layout: Layout) -> [[u8]] {
+  claim result.size == layout.pages
+  claim every contents in result { contents == repeated_byte(0, layout.page_size) }
+
+  range_list(0, layout.pages).map(_ => repeated_byte(0, layout.page_size))
+}
+
 pub spec fn all_fit(records: [Record], layout: Layout) -> Bool {
   records.size == layout.slot_count() and every found in records { found.fits(layout) }
 }

@@ -4,7 +4,10 @@ import ./counters { Counters }
 import ./layout { Layout }
 import ./plan { Plan, Source }
 import ./record { Page, Record }
-import ./recovery
+import ./recovery { State }
+import ./soundness { contents_of, is_sound, keeps, records_on }
+
+part proofs/store
 
 pub type Store {
   pub readonly chip: Chip,
@@ -14,6 +17,15 @@ pub type Store {
   // After a write fails, only the chip knows how far it got, so it has to be mounted again.
   pub readonly is_interrupted: Bool,
 }
+
+pub spec fn Store.records(self) -> [Record] { records_on(@counters.layout, @chip) }
+
+pub spec fn Store.state(self) -> State { State { counters: @counters, stranded: @stranded } }
+
+// Whether the chip keeps every page, and the engine knows where.
+pub spec fn Store.is_sound(self) -> Bool { is_sound(@records(), @state()) }
+
+pub spec fn Store.contents(self) -> [[u8]] { contents_of(@records(), @state()) }
 
 pub type Refusal =
   | no_such_page(page: Size, pages: Size)
@@ -46,21 +58,65 @@ WornOut is Shown {
 
 // A chip as it leaves the factory: every page is zeros, and nothing is worn.
 pub fn format(layout: Layout, endurance: Endurance) -> Chip {
+  claim keeps(
+    records_on(layout, result),
+    State { counters: Counters.new(layout), stranded: [] },
+    soundness.zeros(layout),
+  )
+
+  records = first_records(layout)
+  erased = List.filled(record.slot_size(layout), u8(0))
+  chip = Chip.new(endurance, records.map(held => Slot { bytes: held.encode(erased), wear: 0 }))
+  prove records_on(layout, chip) == records
+  chip
+}
+
+fn first_records(layout: Layout) -> List<Record> {
+  claim keeps(
+    result,
+    State { counters: Counters.new(layout), stranded: [] },
+    soundness.zeros(layout),
+  )
+
   counters = Counters.new(layout)
   var records = List.filled(layout.slot_count(), Record.blank)
   for number in 0..layout.pages {
+    invariant records.size == layout.slot_count()
+    invariant every slot in 0..records.size {
+      if slot < number { is_new_page(records[slot], layout, slot) } else { records[slot] is :blank }
+    }
+
     page = Page { number, contents: List.filled(layout.page_size, u8(0)) }
     records[counters.page_slot(number)] = :page(page, 0)
   }
 
-  for position in 0..layout.journal { records[counters.journal_slot(position)] = :moved(counters) }
+  for position in 0..layout.journal {
+    invariant records.size == layout.slot_count()
+    invariant every slot in 0..records.size {
+      if slot < layout.pages {
+        is_new_page(records[slot], layout, slot)
+      } else if slot < layout.pages + position {
+        records[slot] == :moved(counters)
+      } else {
+        records[slot] is :blank
+      }
+    }
 
-  erased = List.filled(record.slot_size(layout), u8(0))
-  Chip.new(endurance, records.map(held => Slot { bytes: held.encode(erased), wear: 0 }))
+    records[counters.journal_slot(position)] = :moved(counters)
+  }
+
+  prove soundness.latest(records, counters) == :moved(counters)
+  records
 }
 
 pub fn Store.mount(layout: Layout, take chip: Chip) -> Store {
   require chip.slots.size == layout.slot_count()
+  claim succeeds == (recovery.recover(layout, chip) succeeds)
+  claim if succeeds {
+    result.chip == chip
+      and result.state() == recovery.recover(layout, chip)
+      and not result.is_interrupted
+  }
 
   state = recovery.recover(layout, chip)
   Store { chip, counters: state.counters, stranded: state.stranded, is_interrupted: false }
@@ -72,6 +128,9 @@ pub fn Store.cut_power_after(edit self, bytes: Size?) { @chip.cut_power_after(by
 
 pub fn Store.read(self, number: Size) -> List<u8> {
   require not @is_interrupted
+  claim if @is_sound() and number < @counters.layout.pages {
+    succeeds and result == @contents()[number]
+  }
 
   check_exists(@layout(), number)
   if @stranded.first_where(page => page.number == number) is some(page) { return page.contents }

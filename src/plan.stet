@@ -7,6 +7,8 @@
 import crc
 import ./counters { Counters }
 import ./record { Entry, Page, Record }
+import ./recovery { State }
+import ./steps { Stage, are_entry_writes, are_home_writes, at_rest, is_step }
 
 pub type Source =
   | record(Record)
@@ -16,33 +18,99 @@ pub data Write { slot: Size, source: Source }
 
 // A batch's writes may land in any order, but all of them have to before the next batch begins.
 // `counters` is what they are once every batch has been written.
-pub type Plan { pub readonly batches: List<List<Write>>, pub readonly counters: Counters }
+pub type Plan {
+  pub readonly batches: List<List<Write>>,
+  pub readonly counters: Counters,
+  pub readonly pages: ProofOnly<List<Page>>,
+  pub readonly stages: ProofOnly<List<Stage>>,
+}
+  claim @stages.size == @batches.size + 1 and @stages[@batches.size].state.counters == @counters
 
-pub fn Plan.new(counters: Counters) -> Plan { Plan { batches: [], counters } }
+  // The whole plan is made of the four kinds of batch, each at a point where it's safe.
+  claim every at in 0..@batches.size { is_step(@stages[at], @batches[at], @stages[at + 1], @pages) }
 
-pub fn Plan.commit(edit self, pages: [Page]) {
-  require @counters.moves_due() == 0 and 0 < pages.size <= @counters.layout.largest_commit()
-  claim @counters.layout == old @counters.layout
-  claim @counters.writes == old @counters.writes + pages.size
-  claim @counters.moves == @counters.writes / @counters.layout.gap_every
+pub spec fn Plan.end(self) -> Stage { @stages[@batches.size] }
 
-  @batches.push(journal_writes(@counters, pages))
-  @counters = @counters.after_commit(pages.size)
-  @finish(pages)
+// Finishes whatever a cut left undone, and then commits these pages, if there are any.
+pub fn Plan.new(counters: Counters, stranded: [Page], pages: [Page]) -> Plan {
+  require pages.size <= counters.layout.largest_commit()
+  claim result.pages == pages
+    and result.stages[0].state.counters == counters
+    and result.stages[0].state.stranded == stranded
+  claim not result.stages[0].is_copied and not result.stages[0].is_committed
+  claim result.end().state.stranded.is_empty() and result.end().is_committed == (pages.size > 0)
+  claim result.counters.layout == counters.layout
+  claim result.counters.writes == counters.writes + pages.size
+  claim result.counters.moves == result.counters.writes / counters.layout.gap_every
+
+  var plan = Plan {
+    batches: [],
+    counters,
+    pages: proof_only(pages),
+    stages: proof_only(
+      [Stage { state: State { counters, stranded }, is_copied: false, is_committed: false }]
+    ),
+  }
+
+  plan.finish(stranded)
+  if not pages.is_empty() {
+    entries = journal_writes(plan.counters, pages)
+    entered = plan.counters.after_commit(pages.size)
+    plan.add(
+      entries,
+      entered,
+      proof_only(
+        Stage {
+          state: State { counters: entered, stranded: pages },
+          is_copied: false,
+          is_committed: true,
+        }
+      ),
+    )
+    plan.finish(pages)
+  }
+
+  plan
 }
 
 // Does what's left of the latest commit once it's in the journal: writes these pages of it to their
 // own slots, and makes each move that's due.
-pub fn Plan.finish(edit self, pages: [Page]) {
+fn Plan.finish(edit self, pages: [Page]) {
+  proved require @end().state.stranded == pages and not @end().is_copied
+  claim @pages == old @pages and @stages[0] == old @stages[0]
+  claim @end().state.stranded.is_empty()
+    and not @end().is_copied
+    and @end().is_committed == old @end().is_committed
   claim @counters.layout == old @counters.layout and @counters.writes == old @counters.writes
   claim @counters.moves == @counters.writes / @counters.layout.gap_every
 
-  if not pages.is_empty() { @batches.push(home_writes(@counters, pages)) }
-  while @counters.moves_due() > 0 {
-    if gap_copy(@counters) is some(write) { @batches.push([write]) }
-    @batches.push([move_note(@counters)])
-    @counters = @counters.after_move()
+  spec is_committed = @end().is_committed
+  if not pages.is_empty() {
+    @add(home_writes(@counters, pages), @counters, proof_only(at_rest(@counters, is_committed)))
   }
+
+  while @counters.moves_due() > 0 {
+    invariant @pages == old @pages and @stages[0] == old @stages[0]
+    invariant @end() == at_rest(@counters, is_committed)
+    invariant @counters.layout == old @counters.layout and @counters.writes == old @counters.writes
+
+    if gap_copy(@counters) is some(write) {
+      @add([write], @counters, proof_only(Stage { ..@end(), is_copied: true }))
+    }
+
+    moved = @counters.after_move()
+    @add([move_note(@counters)], moved, proof_only(at_rest(moved, is_committed)))
+  }
+}
+
+fn Plan.add(edit self, take batch: List<Write>, counters: Counters, stage: ProofOnly<Stage>) {
+  proved require is_step(@end(), batch, stage, @pages) and stage.state.counters == counters
+  claim @pages == old @pages and @stages[0] == old @stages[0]
+  claim @end() == stage and @counters == counters
+
+  @batches.push(batch)
+  @counters = counters
+  @stages = proof_only(@stages + [stage])
 }
 
 // Whether a cut that tears this slot leaves all that a restart needs: every page, and the journal's
@@ -58,6 +126,7 @@ spec fn is_safe_to_tear(counters: Counters, slot: Int) -> Bool {
 fn journal_writes(before: Counters, pages: [Page]) -> List<Write> {
   require pages.size <= before.layout.largest_commit()
   claim result.size == pages.size
+  claim pages.is_empty() or are_entry_writes(result, before, pages)
   claim every write in result { is_safe_to_tear(before, write.slot) }
 
   digest = digest_of(pages)
@@ -75,6 +144,8 @@ fn digest_of(pages: [Page]) -> u32 {
 }
 
 fn home_writes(counters: Counters, pages: [Page]) -> List<Write> {
+  claim are_home_writes(result, counters, pages)
+
   pages.map(page => Write {
     slot: counters.page_slot(page.number),
     source: :record(:page(page, counters.writes)),

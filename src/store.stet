@@ -152,9 +152,7 @@ pub fn Store.commit<E>(edit self, pages: [Page], save: fn(Chip, [Size]) fails E)
 
   layout = @layout()
   check_commit(layout, pages)
-  var plan = Plan.new(@counters)
-  plan.finish(@stranded)
-  if not pages.is_empty() { plan.commit(pages.map(page => padded(layout, page))) }
+  plan = Plan.new(@counters, @stranded, pages.map(page => padded(layout, page)))
   check_wear(plan, @chip)
 
   @is_interrupted = true

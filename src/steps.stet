@@ -1,9 +1,11 @@
 // The four kinds of batch that a plan may have, and when each is allowed. None of it runs.
 import ./counters { Counters }
 import ./plan { Write }
-import ./record { Page }
+import ./record { Page, Record }
 import ./recovery { State }
-import ./soundness
+import ./soundness { agrees, has_page, held, keeps }
+
+part proofs/steps
 
 // How far a plan has got, between two of its batches. `is_copied` says that the gap has the page
 // that moves next, and `is_committed` that the plan's own pages are in the journal.
@@ -94,4 +96,116 @@ pub spec fn is_note_step(from: Stage, batch: [Write], to: Stage) -> Bool {
 pub spec fn moving_page(counters: Counters) -> Size? {
   place = try counters.rotation.place_in(counters.rotation.neighbor())
   if place < counters.layout.pages { place } else { none }
+}
+
+pub spec fn is_at(records: [Record], stage: Stage, model: [[u8]]) -> Bool {
+  counters = stage.state.counters
+  keeps(records, stage.state, model)
+    and (not stage.is_copied
+      or (moving_page(counters) is some(page)
+        and has_page(records, counters.rotation.gap, page, model)))
+}
+
+pub spec fn have_landed(records: [Record], batch: [Write], done: Int) -> Bool {
+  every at in 0..min(done, batch.size) {
+    batch[at].source == :record(held(records, batch[at].slot))
+  }
+}
+
+pub spec fn is_written(records: [Record], write: Write, written: Record) -> Bool {
+  match write.source {
+    :record(given) => written == given
+    :page_in(slot, _) => written == held(records, slot)
+  }
+}
+
+// `after` is `before` with these pages replaced.
+pub spec fn is_changed(before: [[u8]], pages: [Page], after: [[u8]]) -> Bool {
+  after.size == before.size
+    and (every page in pages { agrees(page, after) })
+    and every number in 0..before.size {
+      after[number] == before[number] or any page in pages { page.number == number }
+    }
+}
+
+// All that's known just before a batch's write.
+pub spec fn is_ready(
+  records: [Record],
+  from: Stage,
+  batch: [Write],
+  done: Int,
+  to: Stage,
+  pages: [Page],
+  model: [[u8]],
+) -> Bool {
+  is_at(records, from, model)
+    and is_step(from, batch, to, pages)
+    and 0 <= done < batch.size
+    and have_landed(records, batch, done)
+    and (every page in pages { page.fits(from.state.counters.layout) })
+    and to.state.counters.writes < record.count_limit
+}
+
+// A cut in any write of any step leaves the chip sound, with its pages as they were before that
+// step.
+pub proof fn a_torn_write_loses_nothing(
+  records: [Record],
+  from: Stage,
+  batch: [Write],
+  done: Int,
+  to: Stage,
+  pages: [Page],
+  model: [[u8]],
+) {
+  require is_ready(records, from, batch, done, to, pages, model)
+
+  claim batch[done].slot < records.size
+  claim keeps(records.with_item_at(batch[done].slot, :blank), from.state, model)
+
+  the_slot_is_spare(records, from, batch, done, to, pages, model)
+  a_spare_slot_may_change(records, from.state, model, batch[done].slot, :blank)
+}
+
+// A step's last write takes the chip to the next stage, and the others leave it where it was.
+pub proof fn a_whole_write_makes_progress(
+  records: [Record],
+  from: Stage,
+  batch: [Write],
+  done: Int,
+  to: Stage,
+  pages: [Page],
+  model: [[u8]],
+  next: [[u8]],
+  written: Record,
+) {
+  require is_ready(records, from, batch, done, to, pages, model)
+  require is_written(records, batch[done], written)
+  require if to.is_committed == from.is_committed {
+    next == model
+  } else {
+    is_changed(model, pages, next)
+  }
+
+  spec after = records.with_item_at(batch[done].slot, written)
+  claim batch[done].slot < records.size and written.fits(from.state.counters.layout)
+  claim if done + 1 == batch.size {
+    is_at(after, to, next)
+  } else {
+    is_at(after, from, model) and have_landed(after, batch, done + 1)
+  }
+
+  the_slot_is_spare(records, from, batch, done, to, pages, model)
+  if is_entry_step(from, batch, to, pages) {
+    if done + 1 == batch.size {
+      the_last_entry_commits(records, from, batch, to, pages, model, next, written)
+    } else {
+      an_earlier_entry_changes_nothing(records, from, batch, done, to, pages, model, written)
+    }
+  } else if is_home_step(from, batch, to) {
+    a_page_reaches_its_slot(records, from, batch, done, to, model, written)
+  } else if is_copy_step(from, batch, to) {
+    a_spare_slot_may_change(records, from.state, model, batch[done].slot, written)
+  } else {
+    a_note_makes_the_move(records, from, batch, to, model, written)
+  }
 }

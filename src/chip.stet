@@ -31,6 +31,11 @@ pub fn Chip.write(edit self, slot: Int, bytes: [u8]) {
   require 0 <= slot < @slots.size and bytes.size == @slots[slot].bytes.size
   require @slots[slot].wear < @endurance
   claim if succeeds { @slots[slot].bytes == bytes }
+  claim if fails {
+    old @power_left is some(left)
+      and @slots[slot].bytes == bytes[..left] + (old @slots[slot].bytes)[left..]
+  }
+
   claim fails == (old @power_left is some(left) and left < bytes.size)
 
   // Every write that reaches the slot is counted, even if it's cut short.

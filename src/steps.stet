@@ -209,3 +209,15 @@ pub proof fn a_whole_write_makes_progress(
     a_note_makes_the_move(records, from, batch, to, model, written)
   }
 }
+
+pub proof fn only_entries_commit(from: Stage, batch: [Write], to: Stage, pages: [Page]) {
+  require is_step(from, batch, to, pages)
+
+  spec (before, after) = (from.state.counters, to.state.counters)
+  claim batch.size > 0 and after.layout == before.layout
+  claim if to.is_committed == from.is_committed {
+    after.writes == before.writes
+  } else {
+    to.is_committed and after.writes == before.writes + pages.size
+  }
+}

@@ -5,6 +5,7 @@ import ./layout { Layout }
 import ./plan { Plan, Source }
 import ./record { Page, Record }
 import ./recovery { State }
+import ./steps { is_at, is_changed, have_landed }
 import ./soundness { contents_of, is_sound, keeps, records_on }
 
 part proofs/store
@@ -26,6 +27,45 @@ pub spec fn Store.state(self) -> State { State { counters: @counters, stranded: 
 pub spec fn Store.is_sound(self) -> Bool { is_sound(@records(), @state()) }
 
 pub spec fn Store.contents(self) -> [[u8]] { contents_of(@records(), @state()) }
+
+// Whether a commit of these pages, padded with zeros, takes the contents from `before` to `after`.
+pub spec fn is_replaced(before: [[u8]], pages: [Page], after: [[u8]]) -> Bool {
+  are_new = every page in pages {
+    page.number < min(before.size, after.size)
+      and page.contents.size <= before[page.number].size
+      and after[page.number]
+        == page.contents + repeated_byte(0, before[page.number].size - page.contents.size)
+  }
+
+  after.size == before.size and are_new and every number in 0..before.size {
+    after[number] == before[number] or any page in pages { page.number == number }
+  }
+}
+
+// Whether the chip is sound in this state, and has either none of the commit or all of it.
+pub spec fn is_all_or_nothing(
+  records: [Record],
+  state: State,
+  start: Counters,
+  before: [[u8]],
+  pages: [Page],
+) -> Bool {
+  (writes, after) = (state.counters.writes, contents_of(records, state))
+  state.counters.layout == start.layout
+    and is_sound(records, state)
+    and ((writes == start.writes and after == before)
+      or (writes == start.writes + pages.size and is_replaced(before, pages, after)))
+}
+
+pub spec fn is_valid(layout: Layout, pages: [Page]) -> Bool {
+  pages.size <= layout.largest_commit()
+    and (every page in pages {
+      page.number < layout.pages and page.contents.size <= layout.page_size
+    })
+    and every later in 0..pages.size {
+      every earlier in 0..later { pages[earlier].number != pages[later].number }
+    }
+}
 
 pub type Refusal =
   | no_such_page(page: Size, pages: Size)
@@ -150,10 +190,37 @@ pub fn Store.commit<E>(edit self, pages: [Page], save: fn(Chip, [Size]) fails E)
     @counters.moves == @counters.writes / @counters.layout.gap_every
   }
 
+  claim @counters.layout == old @counters.layout
+
+  // On a sound chip, a commit that succeeds replaces just its pages. One that fails for any reason,
+  // at any byte, leaves all of them or none for a restart to find.
+  spec was_sound = old @is_sound() and old @counters.writes + pages.size < record.count_limit
+  claim if was_sound and succeeds {
+    @is_sound() and not @is_interrupted and is_replaced(old @contents(), pages, @contents())
+  }
+
+  claim if was_sound and fails {
+    any state: State {
+      is_all_or_nothing(@records(), state, old @counters, old @contents(), pages)
+    }
+  }
+
   layout = @layout()
+  prove if was_sound {
+    is_all_or_nothing(@records(), @state(), @counters, @contents(), pages)
+  }
+
   check_commit(layout, pages)
   plan = Plan.new(@counters, @stranded, pages.map(page => padded(layout, page)))
   check_wear(plan, @chip)
+
+  prove if was_sound { can_start(plan, @records()) }
+  prove if was_sound {
+    is_replaced(@contents(), pages, changed(@contents(), plan.pages))
+  } by {
+    soundness.there_is_one_model(@records(), @state(), @contents())
+    padding_replaces(layout, @contents(), pages, plan.pages)
+  }
 
   @is_interrupted = true
   carry_out(plan, edit @chip, save)
@@ -167,10 +234,17 @@ fn check_exists(layout: Layout, number: Size) {
 }
 
 fn check_commit(layout: Layout, pages: [Page]) {
+  claim succeeds == is_valid(layout, pages)
+
   if pages.size > layout.largest_commit() { fail Refusal.too_many_pages(layout.largest_commit()) }
 
   var seen = Set<Size>()
-  for page in pages {
+  for at, page in pages {
+    invariant is_valid(layout, pages[..at])
+    invariant every number: Size {
+      seen.has(number) == any earlier in 0..at { pages[earlier].number == number }
+    }
+
     check_exists(layout, page.number)
     if page.contents.size > layout.page_size {
       fail Refusal.too_long(page.number, layout.page_size)
@@ -194,27 +268,83 @@ fn check_wear(plan: Plan, chip: Chip) {
 }
 
 fn padded(layout: Layout, take page: Page) -> Page {
+  claim if old page.contents.size <= layout.page_size {
+    is_padded(old page, result, layout.page_size)
+  }
+
   page.contents.grow_to(layout.page_size, 0)
   page
 }
 
 fn carry_out<E>(plan: Plan, edit chip: Chip, save: fn(Chip, [Size]) fails E) {
-  for batch in plan.batches {
+  spec layout = plan.counters.layout
+  spec start = records_on(layout, old chip)
+  spec is_safe = can_start(plan, start)
+  claim if is_safe and succeeds {
+    is_reached(plan, start, plan.end(), records_on(layout, chip))
+  }
+
+  claim if is_safe and fails {
+    any at in 0..plan.stages.size {
+      is_reached(plan, start, plan.stages[at], records_on(layout, chip))
+    }
+  }
+
+  for at, batch in plan.batches {
+    invariant if is_safe {
+      is_before_write(plan, start, at, 0, records_on(layout, chip))
+    }
+
     var touched = List<Size>()
-    for write in batch {
+    for done, write in batch {
+      invariant if is_safe {
+        is_before_write(plan, start, at, done, records_on(layout, chip))
+      }
+
       touched.push(write.slot)
-      bytes = resolve(plan.counters.layout, chip, write.source).encode(chip.slots[write.slot].bytes)
-      chip.write(write.slot, bytes) catch cut {
+      found = resolve(plan.counters.layout, chip, write.source)
+      spec records = records_on(layout, chip)
+      prove if is_safe { is_safe_write(plan, start, at, done, records, found) } by {
+        every_write_is_safe(plan, start, at, done, records, found)
+      }
+
+      put(plan.counters.layout, edit chip, write.slot, found) catch cut {
+        prove if is_safe {
+          is_reached(plan, start, plan.stages[at], records_on(layout, chip))
+        }
+
         save(chip, touched)  // The torn slot is part of what the cut leaves behind.
         fail cut
       }
+    }
+
+    prove if is_safe {
+      is_before_write(plan, start, at + 1, 0, records_on(layout, chip))
+        and is_reached(plan, start, plan.stages[at + 1], records_on(layout, chip))
     }
 
     save(chip, touched)
   }
 }
 
+// A write that's cut leaves its slot blank, or as it was if no byte has landed.
+fn put(layout: Layout, edit chip: Chip, slot: Size, written: Record) {
+  spec before = records_on(layout, old chip)
+  claim if succeeds and written.fits(layout) {
+    records_on(layout, chip) == before.with_item_at(slot, written)
+  }
+
+  claim if fails {
+    records_on(layout, chip) == before
+      or records_on(layout, chip) == before.with_item_at(slot, :blank)
+  }
+
+  chip.write(slot, written.encode(chip.slots[slot].bytes))
+}
+
 fn resolve(layout: Layout, chip: Chip, source: Source) -> Record {
+  claim resolves_to(records_on(layout, chip), source, result)
+
   match source {
     :record(given) => given
     :page_in(slot, number) => page_record(layout, chip, slot, number)

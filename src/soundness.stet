@@ -9,6 +9,7 @@ import ./record { Entry, Page, Record }
 import ./recovery { State }
 
 pub spec fn keeps(records: [Record], state: State, model: [[u8]]) -> Bool {
+  opaque
   counters = state.counters
   all_fit(records, counters.layout)
     and model.size == counters.layout.pages
@@ -24,6 +25,8 @@ pub spec fn is_sound(records: [Record], state: State) -> Bool {
 
 // What each page is taken to be, or nothing for one that's damaged.
 pub spec fn contents_of(records: [Record], state: State) -> [[u8]] {
+  opaque
+
   claim result.size == state.counters.layout.pages
   claim every number in 0..result.size { result[number] == page_of(records, state, number) }
 
@@ -172,6 +175,8 @@ pub spec fn held(records: [Record], slot: Int) -> Record {
 }
 
 pub spec fn records_on(layout: Layout, chip: Chip) -> [Record] {
+  opaque
+
   claim result.size == chip.slots.size
   claim every slot in 0..result.size {
     result[slot] == record.decode(layout, chip.slots[slot].bytes)

@@ -1,5 +1,5 @@
 // The engine: numbered pages on a chip, changed by commits that are all or nothing.
-import ./chip { Chip, Endurance, Slot }
+import ./chip { Chip, Endurance, PowerCut, Slot }
 import ./counters { Counters }
 import ./layout { Layout }
 import ./plan { Plan, Source }
@@ -151,6 +151,8 @@ fn first_records(layout: Layout) -> List<Record> {
 
 pub fn Store.mount(layout: Layout, take chip: Chip) -> Store {
   require chip.slots.size == layout.slot_count()
+  claim never panics
+  claim terminates
   claim succeeds == (recovery.recover(layout, chip) succeeds)
   claim if succeeds {
     result.chip == chip
@@ -192,6 +194,11 @@ pub fn Store.commit<E>(edit self, pages: [Page], save: fn(Chip, [Size]) fails E)
 
   claim @counters.layout == old @counters.layout
 
+  // Only a wrong request is refused, and neither that nor a worn slot changes anything.
+  claim (fails Refusal) == not is_valid(@counters.layout, pages)
+  claim if fails Refusal(_) or fails WornOut(_) { identical(self, old self) }
+  claim if fails PowerCut(_) { old @chip.power_left is not none }
+
   // On a sound chip, a commit that succeeds replaces just its pages. One that fails for any reason,
   // at any byte, leaves all of them or none for a restart to find.
   spec was_sound = old @is_sound() and old @counters.writes + pages.size < record.count_limit
@@ -224,6 +231,7 @@ pub fn Store.commit<E>(edit self, pages: [Page], save: fn(Chip, [Size]) fails E)
 
   @is_interrupted = true
   carry_out(plan, edit @chip, save)
+  prove plan.end().state == State { counters: plan.counters, stranded: [] }
   @counters = plan.counters
   @stranded = []
   @is_interrupted = false
@@ -280,49 +288,38 @@ fn carry_out<E>(plan: Plan, edit chip: Chip, save: fn(Chip, [Size]) fails E) {
   spec layout = plan.counters.layout
   spec start = records_on(layout, old chip)
   spec is_safe = can_start(plan, start)
+  claim if fails PowerCut(_) { old chip.power_left is not none }
   claim if is_safe and succeeds {
     is_reached(plan, start, plan.end(), records_on(layout, chip))
   }
 
   claim if is_safe and fails {
-    any at in 0..plan.stages.size {
-      is_reached(plan, start, plan.stages[at], records_on(layout, chip))
-    }
+    any state: State { is_old_or_new(plan, start, state, records_on(layout, chip)) }
   }
 
   for at, batch in plan.batches {
+    invariant (chip.power_left is none) == (old chip.power_left is none)
     invariant if is_safe {
       is_before_write(plan, start, at, 0, records_on(layout, chip))
     }
 
     var touched = List<Size>()
     for done, write in batch {
+      invariant (chip.power_left is none) == (old chip.power_left is none)
       invariant if is_safe {
         is_before_write(plan, start, at, done, records_on(layout, chip))
       }
 
       touched.push(write.slot)
       found = resolve(plan.counters.layout, chip, write.source)
-      spec records = records_on(layout, chip)
-      prove if is_safe { is_safe_write(plan, start, at, done, records, found) } by {
-        every_write_is_safe(plan, start, at, done, records, found)
-      }
-
+      proof every_write_is_safe(plan, start, at, done, records_on(layout, chip), found)
       put(plan.counters.layout, edit chip, write.slot, found) catch cut {
-        prove if is_safe {
-          is_reached(plan, start, plan.stages[at], records_on(layout, chip))
-        }
-
         save(chip, touched)  // The torn slot is part of what the cut leaves behind.
         fail cut
       }
     }
 
-    prove if is_safe {
-      is_before_write(plan, start, at + 1, 0, records_on(layout, chip))
-        and is_reached(plan, start, plan.stages[at + 1], records_on(layout, chip))
-    }
-
+    proof the_next_batch_is_ready(plan, start, at, records_on(layout, chip))
     save(chip, touched)
   }
 }
@@ -330,6 +327,8 @@ fn carry_out<E>(plan: Plan, edit chip: Chip, save: fn(Chip, [Size]) fails E) {
 // A write that's cut leaves its slot blank, or as it was if no byte has landed.
 fn put(layout: Layout, edit chip: Chip, slot: Size, written: Record) {
   spec before = records_on(layout, old chip)
+  claim (chip.power_left is none) == (old chip.power_left is none)
+  claim if fails { chip.power_left is not none }
   claim if succeeds and written.fits(layout) {
     records_on(layout, chip) == before.with_item_at(slot, written)
   }

@@ -83,6 +83,16 @@ spec fn is_reached(plan: Plan, start: [Record], stage: steps.Stage, records: [Re
     and counters.writes == first.writes + if stage.is_committed { plan.pages.size } else { 0 }
 }
 
+spec fn is_old_or_new(plan: Plan, start: [Record], state: State, records: [Record]) -> Bool {
+  first = plan.stages[0].state
+  (before, after) = (contents_of(start, first), contents_of(records, state))
+  added = state.counters.writes - first.counters.writes
+  state.counters.layout == first.counters.layout
+    and is_sound(records, state)
+    and ((added == 0 and after == before)
+      or (added == plan.pages.size and after == changed(before, plan.pages)))
+}
+
 spec fn is_before_write(
   plan: Plan,
   start: [Record],
@@ -110,8 +120,8 @@ spec fn is_safe_write(
   slot = plan.batches[at][done].slot
   slot < records.size
     and found.fits(plan.counters.layout)
-    and is_reached(plan, start, plan.stages[at], records)
-    and is_reached(plan, start, plan.stages[at], records.with_item_at(slot, :blank))
+    and is_old_or_new(plan, start, plan.stages[at].state, records)
+    and is_old_or_new(plan, start, plan.stages[at].state, records.with_item_at(slot, :blank))
     and is_before_write(plan, start, at, done + 1, records.with_item_at(slot, found))
 }
 
@@ -124,11 +134,12 @@ proof fn every_write_is_safe(
   found: Record,
 ) {
   require 0 <= at < plan.batches.size and 0 <= done < plan.batches[at].size
-  require can_start(plan, start) and is_before_write(plan, start, at, done, records)
+  require if can_start(plan, start) { is_before_write(plan, start, at, done, records) }
   require resolves_to(records, plan.batches[at][done].source, found)
 
-  claim is_safe_write(plan, start, at, done, records, found)
+  claim if can_start(plan, start) { is_safe_write(plan, start, at, done, records, found) }
 
+  if not can_start(plan, start) { return }
   spec (from, batch, to) = (plan.stages[at], plan.batches[at], plan.stages[at + 1])
   spec (model, next) = (model_at(plan, start, from), model_at(plan, start, to))
 
@@ -144,4 +155,56 @@ proof fn every_write_is_safe(
   } else {
     soundness.there_is_one_model(whole, from.state, model)
   }
+}
+
+pub proof fn a_mount_is_exact(chip: Chip, state: State, model: [[u8]]) {
+  spec layout = state.counters.layout
+
+  require keeps(records_on(layout, chip), state, model)
+
+  claim Store.mount(layout, chip) succeeds
+  claim Store.mount(layout, chip).is_sound()
+    and Store.mount(layout, chip).contents() == model
+    and Store.mount(layout, chip).counters == state.counters
+
+  recovery.a_restart_is_exact(chip, state, model)
+  soundness.there_is_one_model(records_on(layout, chip), recovery.recover(layout, chip), model)
+}
+
+pub proof fn a_restart_finds_all_or_nothing(
+  chip: Chip,
+  start: Counters,
+  before: [[u8]],
+  pages: [Page],
+) {
+  spec layout = start.layout
+  spec records = records_on(layout, chip)
+
+  require any state: State { is_all_or_nothing(records, state, start, before, pages) }
+
+  claim Store.mount(layout, chip) succeeds
+  claim is_all_or_nothing(records, Store.mount(layout, chip).state(), start, before, pages)
+
+  prove every state: State {
+    if is_all_or_nothing(records, state, start, before, pages) {
+      Store.mount(layout, chip) succeeds
+        and is_all_or_nothing(records, Store.mount(layout, chip).state(), start, before, pages)
+    }
+  } by {
+    a_mount_is_exact(chip, state, contents_of(records, state))
+  }
+}
+
+proof fn the_next_batch_is_ready(plan: Plan, start: [Record], at: Int, records: [Record]) {
+  require 0 <= at < plan.batches.size
+  require if can_start(plan, start) {
+    is_before_write(plan, start, at, plan.batches[at].size, records)
+  }
+
+  claim if can_start(plan, start) {
+    is_before_write(plan, start, at + 1, 0, records)
+      and is_old_or_new(plan, start, plan.stages[at + 1].state, records)
+  }
+
+  steps.only_entries_commit(plan.stages[at], plan.batches[at], plan.stages[at + 1], plan.pages)
 }

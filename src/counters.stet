@@ -83,13 +83,13 @@ pub proof fn the_journal_wanders(counters: Counters, earlier: Size, later: Size)
 // Moves can bring the journal back to a slot sooner, but only by one record.
 pub proof fn the_journal_wanders_across_moves(
   first: Counters,
-  earlier: Size,
+  earlier: Int,
   second: Counters,
-  later: Size,
+  later: Int,
 ) {
   require second.layout == first.layout
   require first.moves <= second.moves <= first.moves + first.layout.journal
-  require earlier < later < earlier + first.layout.journal - 1
+  require 0 <= earlier < later < earlier + first.layout.journal - 1 and later <= Int.max_value()
 
   claim first.journal_slot(earlier) != second.journal_slot(later)
 

@@ -10,6 +10,8 @@ import ./record { Entry, Page, Record }
 import ./recovery { State }
 import ./steps { Stage, are_entry_writes, are_home_writes, at_rest, is_step }
 
+part proofs/plan
+
 pub type Source =
   | record(Record)
   | page_in(slot: Size, page: Size)  // That page's record, as it is when its turn comes.
@@ -111,6 +113,54 @@ fn Plan.add(edit self, take batch: List<Write>, counters: Counters, stage: Proof
   @batches.push(batch)
   @counters = counters
   @stages = proof_only(@stages + [stage])
+}
+
+pub spec fn Plan.start(self) -> Counters { @stages[0].state.counters }
+
+// Whether it's the plan of one commit and its moves, with no move left over from a cut.
+spec fn Plan.is_one_commit(self) -> Bool {
+  start = @start()
+  start.moves_due() == 0 and @counters.writes <= start.writes + start.layout.largest_commit()
+}
+
+// Whether it writes a journal entry or a note to this slot. The counters are kept nowhere else.
+spec fn Plan.has_bookkeeping_in(self, slot: Int) -> Bool {
+  any at in 0..@batches.size {
+    any write in @batches[at] { write.slot == slot and is_bookkeeping(write) }
+  }
+}
+
+spec fn is_bookkeeping(write: Write) -> Bool { write.source is :record(:entry(_) | :moved(_)) }
+
+// Whatever their sizes, and however the gap moves among them.
+pub proof fn no_slot_takes_bookkeeping_in_three_commits(
+  first: Plan,
+  second: Plan,
+  third: Plan,
+  slot: Size,
+) {
+  require first.is_one_commit(), second.is_one_commit(), third.is_one_commit()
+  require second.start() == first.counters, third.start() == second.counters
+
+  claim not (first.has_bookkeeping_in(slot)
+    and second.has_bookkeeping_in(slot)
+    and third.has_bookkeeping_in(slot))
+
+  a_commit_takes_a_stretch(first, slot)
+  a_commit_takes_a_stretch(second, slot)
+  a_commit_takes_a_stretch(third, slot)
+  prove every early: Use {
+    every middle: Use {
+      every late: Use {
+        not (early.is_between(first.start(), first.counters, slot)
+          and middle.is_between(first.counters, second.counters, slot)
+          and late.is_between(second.counters, third.counters, slot))
+      }
+    }
+  } by {
+    uses_are_far_apart(early, middle, first.start(), first.counters, second.counters, slot)
+    uses_are_far_apart(middle, late, first.counters, second.counters, third.counters, slot)
+  }
 }
 
 // Whether a cut that tears this slot leaves all that a restart needs: every page, and the journal's

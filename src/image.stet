@@ -57,7 +57,11 @@ pub fn Image.commit(edit self, pages: [Page]) {
 }
 
 fn save(file: io.File, chip: Chip, slots: [Size]) {
-  claim if succeeds { io.File.sync returned _ }
+  claim if succeeds {
+    io.File.sync returned _ and io.File.write_at.calls.size == slots.size
+  }
+
+  claim before io.File.write_at(_, _, _) { not io.File.sync called }
 
   for slot in slots {
     cell = encode_cell(chip.slots[slot])
@@ -86,6 +90,8 @@ fn load(file: io.File) -> Store {
 }
 
 fn encode_label(layout: Layout, endurance: Endurance) -> List<u8> {
+  claim decode_label(result) == (layout, endurance)
+
   var label = copy magic.bytes
   label.put_be32(u32(layout.pages))
   label.put_be32(u32(layout.page_size))
@@ -113,9 +119,18 @@ fn decode_label(label: [u8]) -> (Layout, Endurance)? {
   (layout, try Endurance.of(label.load_be32(24)))
 }
 
-fn encode_cell(slot: Slot) -> List<u8> { concat([to_gray(u32(slot.wear)).be_bytes(), slot.bytes]) }
+fn encode_cell(slot: Slot) -> List<u8> {
+  claim decode_cell(result) == slot
+
+  wear = u32(slot.wear)
+  prove from_gray(to_gray(wear)) == wear by bits
+  concat([to_gray(wear).be_bytes(), slot.bytes])
+}
 
 fn decode_cell(cell: [u8]) -> Slot {
+  require cell.size >= wear_size
+  claim never panics
+
   Slot { bytes: cell[wear_size..], wear: from_gray(cell.load_be32(0)) }
 }
 

@@ -113,6 +113,32 @@ test "damage is reported, and the other pages are still printed" with scenarios 
   })
 }
 
+test "a chip that could only show half a commit is refused, and left alone" with scenarios {
+  with_chip(() => {
+    expect run_command("write chip 0=aa 1=bb --cut-after 129") == failure(3, "the power was cut")
+    var bytes = read_file_bytes("chip") else panic("it was just made")
+    bytes[32 + 4 * 47 + 20] ^= 1  // Slot 4 has the entry of page 1.
+    write_file("chip", bytes)
+
+    for command in ["read chip", "recover chip", "write chip 2=01", "report chip"] {
+      expect run_command(command)
+        == failure(5, "the journal is too damaged to say where the pages are")
+    }
+
+    expect read_file_bytes("chip") == bytes
+  })
+}
+
+test "the station doesn't count on from a damaged page" with scenarios {
+  with_chip(() => {
+    var bytes = read_file_bytes("chip") else panic("it was just made")
+    bytes[50] ^= 1
+    write_file("chip", bytes)
+    expect run_command("station chip --kinds 2") == failure(5, "page 0 is damaged")
+    expect read_file_bytes("chip") == bytes
+  })
+}
+
 // Page 2 has moved, and the next move has reused its old slot, when the note of its move is
 // damaged.
 test "a page isn't lost with the note of its move" with scenarios {

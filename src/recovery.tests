@@ -114,6 +114,46 @@ test "the entries of two abandoned commits don't add up to a whole one" {
   expect contents(Store.mount(layout, Chip.new(9, slots))) == [[0, 0], [0, 0]]
 }
 
+type Fate = kept | lost | torn
+type DiskFailure {}
+
+// The disk fails in the commit's nth batch, and each of that batch's slots meets its own fate.
+fn commit_on_failing_disk(edit engine: Store, pages: [Page], nth: Int, fates: [Fate]) {
+  var disk = copy engine.chip.slots, batches = 0
+  engine.commit(pages, (chip, slots) => {
+    for at, slot in slots {
+      match if batches == nth { fates[at] } else { :kept } {
+        :kept => disk[slot] = chip.slots[slot]
+        :lost => {}
+        // Only the middle lands, so the marks still agree.
+        :torn => disk[slot].bytes[1..30].copy_from(chip.slots[slot].bytes[1..30])
+      }
+    }
+
+    if batches == nth { fail DiskFailure {} }
+    batches += 1
+  }) catch DiskFailure(_) {}
+
+  engine = Store.mount(engine.layout(), Chip.new(engine.chip.endurance, disk))
+}
+
+test "a disk may keep any of a batch's slots" (shape: Shape, tries: List<(Change, u8, [Fate; 3])>) {
+  var engine = new_store(shape.layout()), model = contents(engine)
+  for (change, nth, fates) in tries {
+    pages = change.pages(shape.layout())
+    writes_before = engine.counters.writes
+    commit_on_failing_disk(edit engine, pages, Int(nth) % 8, fates)
+    if engine.counters.writes != writes_before {
+      expect engine.counters.writes == writes_before + pages.size
+      model = applied(model, pages)
+    }
+
+    expect contents(engine) == model
+  }
+
+  expect_recovery(engine)
+}
+
 test "a commit whose own slot was worn out by a cut is still read from the journal" {
   layout = Shape { pages: 2, journal: 4, gap_every: 4 }.layout()
   var engine = new_store(layout, endurance: 1)

@@ -1,6 +1,7 @@
 import ./chip { Chip, PowerCut }
-import ./helpers { commit, new_store, page, restarted }
+import ./helpers { Change, Shape, commit, new_store, page, restarted }
 import ./layout { Layout }
+import ./record
 
 const small = Layout { pages: 2, page_size: 1, journal: 4, gap_every: 2 }
 
@@ -41,4 +42,34 @@ test "the report marks a damaged page" {
   var slots = copy new_store(small).chip.slots
   slots[1].bytes[5] ^= 1
   expect report(Store.mount(small, Chip.new(9, slots))).contains("1  page 1 (damaged)")
+}
+
+// The number in each row of the table, which follows what the slot holds.
+fn reported_wear(text: Str) -> List<Int?> {
+  rows = text.split_text("\n\n").list()[1].lines()
+  column_end = rows[0].size
+  rows[1..].map(row => row[..column_end].words().last()?.replace(",", "").to_int())
+}
+
+test "the report counts every write, even one that's cut" (
+  shape: Shape,
+  tries: List<(Change, u8)>,
+) {
+  layout = shape.layout()
+  var engine = new_store(layout), counts = List.filled(layout.slot_count(), 0)
+  for (change, power) in tries {
+    budget = Int(power) * 7 % 600
+    var left = budget
+    engine.cut_power_after(budget)
+    engine.commit(change.pages(layout), (_, slots) => {
+      for slot in slots {
+        if left > 0 { counts[slot] += 1 }
+        left -= record.slot_size(layout)
+      }
+    }) catch PowerCut(_) {}
+
+    engine = restarted(engine)
+  }
+
+  expect reported_wear(report(engine)) == counts.map(count => some(count))
 }

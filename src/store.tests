@@ -115,3 +115,22 @@ test "wearing out changes nothing" (shape: Shape, change: Change, endurance: u8)
     }
   }
 }
+
+test "a commit is refused only if it would outwear a slot" (
+  shape: Shape,
+  changes: List<Change>,
+  endurance: u8,
+) {
+  layout = shape.layout()
+  var engine = new_store(layout, 1 + Int(endurance) % 8)
+  for change in changes {
+    var sturdy = Store.mount(layout, Chip.new(1000, engine.chip.slots))
+    commit(edit sturdy, change.pages(layout))
+    commit(edit engine, change.pages(layout)) catch WornOut(worn) {
+      expect sturdy.chip.slots[worn.slot].wear > engine.chip.endurance
+      continue
+    }
+
+    expect engine.chip.slots == sturdy.chip.slots
+  }
+}

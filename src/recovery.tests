@@ -114,6 +114,18 @@ test "the entries of two abandoned commits don't add up to a whole one" {
   expect contents(Store.mount(layout, Chip.new(9, slots))) == [[0, 0], [0, 0]]
 }
 
+test "nor do those of two commits that differ only in their pages' numbers" {
+  layout = Shape { pages: 4, journal: 8, gap_every: 4 }.layout()
+  var first = new_store(layout), second = new_store(layout)
+  var slots = copy first.chip.slots
+  commit(edit first, [page(0, [1, 1]), page(1, [1, 1])])
+  commit(edit second, [page(2, [1, 1]), page(3, [1, 1])])
+  slots[4] = first.chip.slots[4]
+  slots[5] = second.chip.slots[5]
+
+  expect contents(Store.mount(layout, Chip.new(9, slots))) == contents(new_store(layout))
+}
+
 type Fate = kept | lost | torn
 type DiskFailure {}
 
@@ -338,4 +350,41 @@ test "a commit is pieced together from its pages and the entries that are left" 
   damaged = with_damage(engine, 2)
   expect contents(damaged) == [[1, 1], [2, 2]]
   expect_recovery(damaged)
+}
+
+test "an entry of an earlier commit can't fill in for a lost one" {
+  layout = Shape { pages: 2, journal: 8, gap_every: 4 }.layout()
+  var engine = new_store(layout)
+  commit(edit engine, [page(0, [1, 1]), page(1, [1, 1])])
+  _ = commit_until_cut(
+    edit engine,
+    [page(0, [2, 2]), page(1, [2, 2])],
+    3 * record.slot_size(layout),
+  )
+
+  // Slots 3 and 5 have the two commits' entries for page 1.
+  var slots = copy engine.chip.slots
+  slots[5] = copy slots[3]
+  expect Store.mount(layout, Chip.new(9, slots)) fails JournalLost {}
+}
+
+test "pages of two commits aren't taken for one, when the journal has lost both" {
+  layout = Shape { pages: 3, journal: 8, gap_every: 4 }.layout()
+  var engine = new_store(layout)
+  commit(edit engine, [page(0, [1, 1]), page(1, [1, 1])])
+  commit(edit engine, [page(1, [2, 2])])
+
+  var slots = copy engine.chip.slots
+  for slot in 3..6 { slots[slot].bytes[12] ^= 1 }
+  expect Store.mount(layout, Chip.new(9, slots)) fails JournalLost {}
+}
+
+test "a slot that holds another page isn't read as this one" {
+  layout = Shape { pages: 2, journal: 4, gap_every: 4 }.layout()
+  var engine = new_store(layout)
+  commit(edit engine, [page(0, [1, 1])])
+
+  var slots = copy engine.chip.slots
+  slots[1] = copy slots[0]
+  expect readable(Store.mount(layout, Chip.new(9, slots))) == [[1, 1], none]
 }

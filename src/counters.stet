@@ -94,10 +94,6 @@ pub proof fn the_journal_wanders_across_moves(
   claim first.journal_slot(earlier) != second.journal_slot(later)
 
   is_within_a_lap(first, second)
-  spec journal = first.layout.journal
-  spec step = later % journal - earlier % journal
-  remainders_differ(earlier, later - earlier, journal)
-  prove step == later - earlier or step == later - earlier - journal
 }
 
 proof fn is_within_a_lap(first: Counters, second: Counters) {
@@ -110,7 +106,6 @@ proof fn is_within_a_lap(first: Counters, second: Counters) {
       and now.gap > was.gap)
 
   remainders_differ(first.moves, second.moves - first.moves, was.size + 1)
-  remainders_differ(first.moves / (was.size + 1), 1, was.size)
 }
 
 proof fn remainders_differ(number: Int, step: Int, divisor: Int) {

@@ -122,9 +122,7 @@ fn decode_label(label: [u8]) -> (Layout, Endurance)? {
 fn encode_cell(slot: Slot) -> List<u8> {
   claim decode_cell(result) == slot
 
-  wear = u32(slot.wear)
-  prove from_gray(to_gray(wear)) == wear by bits
-  concat([to_gray(wear).be_bytes(), slot.bytes])
+  concat([to_gray(u32(slot.wear)).be_bytes(), slot.bytes])
 }
 
 fn decode_cell(cell: [u8]) -> Slot {

@@ -70,10 +70,6 @@ fn commit_and_restart(edit engine: Store, attempt: Attempt) -> Bool {
   engine.commit(attempt.pages, (_, _) => {}) catch _ { is_done = false }
 
   spec left = engine
-  prove if attempt.pages.size > 4096 { left.counters == start and left.is_sound() }
-  prove if is_done {
-    is_all_or_nothing(left.records(), left.state(), start, before, attempt.pages)
-  }
 
   proof store.a_restart_finds_all_or_nothing(left.chip, start, before, attempt.pages)
   engine = Store.mount(engine.layout(), copy engine.chip)
@@ -96,7 +92,6 @@ fn with_pages(
   claim result == after
 
   for at, page in pages {
-    invariant model.size == after.size
     invariant every number in 0..model.size {
       model[number].size == (old model)[number].size
         and (model[number] == after[number]

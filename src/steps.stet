@@ -98,6 +98,7 @@ pub spec fn moving_page(counters: Counters) -> Size? {
   if place < counters.layout.pages { place } else { none }
 }
 
+// Whether the chip keeps its pages, and has got as far as this stage says.
 pub spec fn is_at(records: [Record], stage: Stage, model: [[u8]]) -> Bool {
   counters = stage.state.counters
   keeps(records, stage.state, model)
@@ -106,6 +107,7 @@ pub spec fn is_at(records: [Record], stage: Stage, model: [[u8]]) -> Bool {
         and has_page(records, counters.rotation.gap, page, model)))
 }
 
+// Whether the slots hold the batch's first `done` records.
 pub spec fn have_landed(records: [Record], batch: [Write], done: Int) -> Bool {
   every at in 0..min(done, batch.size) {
     batch[at].source == :record(held(records, batch[at].slot))

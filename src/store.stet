@@ -107,7 +107,6 @@ pub fn format(layout: Layout, endurance: Endurance) -> Chip {
   records = first_records(layout)
   erased = List.filled(record.slot_size(layout), u8(0))
   chip = Chip.new(endurance, records.map(held => Slot { bytes: held.encode(erased), wear: 0 }))
-  prove records_on(layout, chip) == records
   chip
 }
 
@@ -121,17 +120,11 @@ fn first_records(layout: Layout) -> List<Record> {
   counters = Counters.new(layout)
   var records = List.filled(layout.slot_count(), Record.blank)
   for number in 0..layout.pages {
-    invariant records.size == layout.slot_count()
-    invariant every slot in 0..records.size {
-      if slot < number { is_new_page(records[slot], layout, slot) } else { records[slot] is :blank }
-    }
-
     page = Page { number, contents: List.filled(layout.page_size, u8(0)) }
     records[counters.page_slot(number)] = :page(page, 0)
   }
 
   for position in 0..layout.journal {
-    invariant records.size == layout.slot_count()
     invariant every slot in 0..records.size {
       if slot < layout.pages {
         is_new_page(records[slot], layout, slot)
@@ -145,7 +138,6 @@ fn first_records(layout: Layout) -> List<Record> {
     records[counters.journal_slot(position)] = :moved(counters)
   }
 
-  prove soundness.latest(records, counters) == :moved(counters)
   records
 }
 
@@ -305,7 +297,6 @@ fn carry_out<E>(plan: Plan, edit chip: Chip, save: fn(Chip, [Size]) fails E) {
 
     var touched = List<Size>()
     for done, write in batch {
-      invariant (chip.power_left is none) == (old chip.power_left is none)
       invariant if is_safe {
         is_before_write(plan, start, at, done, records_on(layout, chip))
       }

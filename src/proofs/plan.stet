@@ -61,8 +61,6 @@ proof fn bookkeeping_is_in_its_stretch(plan: Plan, at: Int, index: Int) {
   counters_only_grow(plan, at + 1, plan.batches.size)
   prove steps.is_entry_step(from, plan.batches[at], to, plan.pages)
     or steps.is_note_step(from, plan.batches[at], to)
-  spec found = Use { counters: to.state.counters, sequence: from.state.counters.sequence() + index }
-  prove found.is_between(plan.start(), plan.counters, slot)
 }
 
 proof fn uses_are_far_apart(

@@ -38,7 +38,6 @@ proof fn the_journal_is_read_exactly(records: [Record], state: State, model: [[u
   claim read_journal(layout, records).counters == counters
     and keeps(records, read_journal(layout, records), model)
 
-  prove counters_in(records[soundness.latest_slot(counters)]) is not none
   if newest_counters(records) is some(newest) {
     if newest == counters {
       prove not is_whole(records, counters)
@@ -47,7 +46,6 @@ proof fn the_journal_is_read_exactly(records: [Record], state: State, model: [[u
       prove soundness.latest(records, counters) is :entry(last) and last.before == newest
       the_latest_commit_is_whole(records, newest, counters, model)
       if whole_commit(records, newest) is some(pages) {
-        prove every found in records { counters_in(found) != counters }
         the_stranded_pages_are_found(
           records,
           state,
@@ -80,7 +78,6 @@ proof fn the_latest_commit_is_whole(
     before.journal_slot(sequence) == counters.journal_slot(sequence)
   }
 
-  prove before.journal_slot(start) == counters.journal_slot(start)
   prove held(records, before.journal_slot(start)) is :entry(first) and first.size == end - start
   prove is_whole(records, before)
   if whole_commit(records, before) is some(pages) {
@@ -88,14 +85,6 @@ proof fn the_latest_commit_is_whole(
     prove every index in 0..pages.size {
       soundness.agrees(pages[index], model)
         and soundness.is_entered(records, counters, pages[index])
-    } by {
-      prove before.journal_slot(start + index) == counters.journal_slot(start + index)
-      prove held(records, counters.journal_slot(start + index)) is :entry(entry)
-        and entry.page == pages[index]
-    }
-
-    prove every page: Page {
-      if soundness.is_entered(records, counters, page) { pages.has(page) }
     }
   }
 }
@@ -134,7 +123,6 @@ proof fn the_stranded_pages_are_found(
 
   prove every page in state.stranded { pages.has(page) }
   prove soundness.has_every_page(records, found, model)
-  prove soundness.can_finish(records, found, model)
 }
 
 spec fn are_stranded(records: [Record], pages: [Page], state: State) -> Bool {

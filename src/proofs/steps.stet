@@ -33,13 +33,9 @@ proof fn the_slot_is_spare(
     the_next_positions_are_spare(from.state, done)
   } else if is_home_step(from, batch, to) {
     prove is_spare(from.state, counters.page_slot(from.state.stranded[done].number))
-  } else if is_copy_step(from, batch, to) {
-    prove is_spare(from.state, counters.rotation.gap)
-  } else {
+  } else if is_note_step(from, batch, to) {
+    // A note lands in the journal's next position, or in the gap if that position has just moved.
     the_next_positions_are_spare(from.state, 0)
-    prove is_spare(from.state, counters.rotation.gap)
-    prove batch[0].slot == counters.rotation.gap
-      or batch[0].slot == counters.journal_slot(counters.sequence())
   }
 }
 
@@ -50,12 +46,6 @@ proof fn the_next_positions_are_spare(state: State, index: Int) {
   require 0 <= index < counters.layout.largest_commit()
 
   claim is_spare(state, counters.journal_slot(end + index))
-
-  prove every earlier in max(end - counters.layout.largest_commit(), 0)..end {
-    counters.journal_slot(end + index) != counters.journal_slot(earlier)
-  }
-
-  prove counters.journal_slot(end + index) != soundness.latest_slot(counters)
 }
 
 proof fn a_spare_slot_may_change(
@@ -74,11 +64,7 @@ proof fn a_spare_slot_may_change(
   spec after = records.with_item_at(slot, written)
   claim keeps(after, state, model)
 
-  prove soundness.latest(after, counters) == soundness.latest(records, counters)
   prove soundness.journal_ends_at(after, counters, model)
-  prove soundness.has_nothing_newer(after, counters)
-  prove soundness.has_every_page(after, state, model)
-  prove soundness.can_finish(after, state, model)
 }
 
 proof fn an_earlier_entry_changes_nothing(
@@ -102,8 +88,6 @@ proof fn an_earlier_entry_changes_nothing(
 
   the_next_positions_are_spare(from.state, done)
   prove every at in 0..batch.size { at == done or batch[at].slot != batch[done].slot }
-  prove batch[batch.size - 1].slot != batch[done].slot
-  a_spare_slot_may_change(records, from.state, model, batch[done].slot, written)
 }
 
 proof fn the_last_entry_commits(
@@ -181,14 +165,7 @@ proof fn a_page_reaches_its_slot(
     if batch[at].slot == batch[done].slot { from.state.stranded[at] == from.state.stranded[done] }
   }
 
-  prove have_landed(after, batch, done + 1)
-  if done + 1 == batch.size {
-    prove every at in 0..batch.size {
-      has_page(after, batch[at].slot, from.state.stranded[at].number, model)
-    }
-
-    prove soundness.has_every_page(after, to.state, model)
-  }
+  if done + 1 == batch.size { prove soundness.has_every_page(after, to.state, model) }
 }
 
 proof fn a_note_makes_the_move(

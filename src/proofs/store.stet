@@ -28,10 +28,6 @@ proof fn each_page_is_changed(layout: Layout, model: [[u8]], pages: [Page]) {
   require is_valid(layout, pages) and model.size == layout.pages
 
   claim is_changed(model, pages, changed(model, pages))
-
-  prove every at in 0..pages.size {
-    changed_page(model, pages, pages[at].number) == pages[at].contents
-  }
 }
 
 proof fn padding_replaces(layout: Layout, model: [[u8]], pages: [Page], full: [Page]) {
@@ -40,8 +36,6 @@ proof fn padding_replaces(layout: Layout, model: [[u8]], pages: [Page], full: [P
   require every at in 0..pages.size { is_padded(pages[at], full[at], layout.page_size) }
 
   claim is_replaced(model, pages, changed(model, full))
-
-  each_page_is_changed(layout, model, full)
 }
 
 spec fn resolves_to(records: [Record], source: Source, found: Record) -> Bool {

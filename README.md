@@ -38,32 +38,51 @@ A busy page stays in one slot for (pages + journal + 1) × gap-every writes, so 
 the endurance. Each slot is 35 bytes longer than a page, for the journal's fields and a checksum.
 
 In src/, start with rotation.stet, plan.stet and recovery.stet. store.stet is the engine, chip.stet
-the simulated chip, and image.stet its file.
+the simulated chip, and image.stet its file. promise.stet states the main proof as a short program.
+It rests on soundness.stet, which says what a chip is like after any cut, and on steps.stet, which
+shows that each write keeps it so.
 
 ## What's proved
 
+These are about the engine and its chip in memory, for every layout. Unless one says otherwise, it
+covers the calls that return: that a commit never panics is only tested.
+
+- **A power cut at any byte loses nothing.** Take a new chip through any run of commits and recoveries,
+  cut any of them at any byte, and restart after each. The restart succeeds, and every page reads as in
+  a plain list that has all of each commit or none of it, and all of each one that was reported as
+  done. So moves change no page. This supposes that no slot is damaged, that bytes land in order, and
+  that there are fewer than 68 billion commits.
 - Whatever the counters are, each page has one slot, which is neither the gap, another page's nor the
-  journal's.
-- A move changes the slot of just one place, and if that's a page, the copy that's planned for it goes
-  from its old slot to its new one.
-- The writes that are planned for journal entries, move notes and the copy into the gap never land on a
-  page's current slot, or on the journal's latest records.
+  journal's. A move changes the slot of just one place.
+- A whole plan is in a safe order: a commit's entries, then its pages to their own slots, then each
+  move's copy and its note. What a cut left undone comes first.
+- After a commit succeeds, the gap has moved once for each `--gap-every` page writes, and a restart
+  finds it so. It has never moved more often.
+- **No slot takes a journal entry or a note in three commits in a row,** whatever their sizes and
+  however the gap moves. That's proved of the writes that are planned, where no cut has held up a move.
+  A write that's cut is tried again in the same slot.
+- A commit is refused as a wrong request just when it has too many pages, or a page that's repeated,
+  too long or not on the chip. Neither that nor a refusal for wear changes anything.
 - A slot write that's cut between any two bytes is never taken for a whole one, whatever the data.
-- After a commit succeeds, the counters have one move for each `--gap-every` page writes. They never
-  have more.
-- Between moves, the journal uses all of its slots before it repeats one, and a commit with its move
-  notes needs at most half of them.
-- The simulated chip counts each write against the slot that took it, and no other. That a slot has
-  life left is checked on every write.
+- Records, the file's label and its cells decode to what was encoded.
+- Mounting a chip never panics or hangs, whatever bytes its slots hold.
+- The simulated chip counts each write against the slot that took it, and no other.
+- The file is synced when it's loaded, and after the last write of each batch.
+
+## What's checked as it runs
+
+- That a slot has life left, on every write.
+- That counters read from a slot are ones that the engine could have reached.
 
 ## What's only tested
 
-- That a restart finds the right counters and contents, so that commits are all or nothing and moves
-  lose nothing. The tests cut the power at every byte of every commit on four small chips, until every
-  page has been in every slot, and cut it again during recovery.
-- That the file survives kills, power losses and errors of the disk that it's on, and runs that
-  overlap.
-- That no slot takes bookkeeping in three commits in a row, and that one busy page wears all slots
-  alike.
-- The refusal of a commit on a worn chip, the handling of damage, the records' bytes, the report, the
-  station and the forecast.
+- **Damage.** One damaged slot costs at most the page in it, with the exception that NOTES.md gives.
+  The tests cut each commit before and inside each slot write, through two laps of the gap on four
+  small chips and in generated runs. They damage each slot in turn, and then cut the next commit too.
+- **The real disk.** That each cell goes to its place in the file, and that the file survives kills,
+  power losses, errors, a disk that keeps only some of a batch's slots, and runs that overlap. There,
+  torn slots and the entries of abandoned commits are told apart by 32-bit checksums.
+- **Wear.** That a commit is refused for wear just when it would outwear a slot, that one busy page
+  wears all slots alike, and that the report shows every write. The proofs would allow an engine that
+  called every chip worn out.
+- The command line, the station, the forecast, and that the records' bytes are as documented.

@@ -60,7 +60,7 @@ covers the calls that return: that a commit never panics is only tested.
   finds it so. It has never moved more often.
 - **No slot takes a journal entry or a note in three commits in a row,** whatever their sizes and
   however the gap moves. That's proved of the writes that are planned, where no cut has held up a move.
-  A write that's cut is tried again in the same slot.
+  It doesn't cover attempts that are cut, which go back to the same slot each time.
 - A commit is refused as a wrong request just when it has too many pages, or a page that's repeated,
   too long or not on the chip. Neither that nor a refusal for wear changes anything.
 - A slot write that's cut between any two bytes is never taken for a whole one, whatever the data.

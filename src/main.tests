@@ -159,6 +159,23 @@ test "a page isn't lost with the note of its move" with scenarios {
   })
 }
 
+// Page 2 has moved and then been written, when the note of that move and the entry of that write
+// are both damaged. Its old slot, now the gap, still has what it held before.
+test "a page's old slot isn't read when its new one is newer" with scenarios {
+  scenarios.run(main, autostart: false, () => {
+    _ = printed("format chip --pages 3 --page-size 1 --journal 4 --gap-every 2")
+    for value in 0..10 { _ = printed("write chip 2=0{value}") }
+    _ = printed("write chip 2=ff")
+    var bytes = read_file_bytes("chip") else panic("it was just made")
+    for slot in [6, 7] { bytes[32 + slot * 40 + 16] ^= 1 }
+    write_file("chip", bytes)
+
+    expect printed("read chip") == "0=00\n1=00\n2=ff\n"
+    expect printed("recover chip") == ""
+    expect printed("read chip") == "0=00\n1=00\n2=ff\n"
+  })
+}
+
 test "whatever the real disk does, a commit is all or nothing" with scenarios {
   set_time_limit(120s)
 

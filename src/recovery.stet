@@ -24,6 +24,10 @@ pub fn recover(layout: Layout, chip: Chip) -> State {
   claim terminates
   claim if succeeds { result.counters.layout == layout }
 
+  // However many slots are damaged, it never goes back to before a commit that has a page whole in
+  // any slot.
+  claim if succeeds { has_no_page_ahead(records_on(layout, chip), result.counters) }
+
   records = chip.slots.map(slot => record.decode(layout, slot.bytes))
   var state = with_lost_commit(records, read_journal(layout, records))
   while has_moved_unnoted(records, state) {

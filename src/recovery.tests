@@ -315,6 +315,30 @@ test "one damaged slot after any run of cuts" (shape: Shape, attempts: List<(Cha
   for slot in 0..layout.slot_count() { expect_damage_is_contained(engine, slot, earlier) }
 }
 
+// Every commit here is done, so its pages are all in their own slots.
+test "damage to any stretch of the journal never brings back an old page" (
+  shape: Shape,
+  changes: List<Change>,
+) {
+  layout = shape.layout()
+  var engine = new_store(layout)
+  for change in changes.first_items(30) {
+    commit(edit engine, change.pages(layout))
+    var slots = copy engine.chip.slots
+    end = engine.counters.sequence()
+    for sequence in reverse max(end - layout.journal, 0)..end {
+      slots[engine.counters.journal_slot(sequence)].bytes[12] ^= 1
+      damaged = Store.mount(layout, Chip.new(engine.chip.endurance, slots)) catch JournalLost(_) {
+        continue
+      }
+
+      for number, found in readable(damaged) {
+        expect found is none or found == engine.read(number)
+      }
+    }
+  }
+}
+
 test "a damaged page stays damaged as it moves, until it's written again" {
   var engine = with_damage(new_store(Shape { pages: 2, journal: 4, gap_every: 1 }.layout()), 1)
   for _ in 0..50 {

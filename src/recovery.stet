@@ -29,10 +29,28 @@ pub fn recover(layout: Layout, chip: Chip) -> State {
   claim if succeeds { has_no_page_ahead(records_on(layout, chip), result.counters) }
 
   records = chip.slots.map(slot => record.decode(layout, slot.bytes))
-  var state = with_lost_commit(records, read_journal(layout, records))
+  noted = with_lost_moves(records, read_journal(layout, records))
+  state = with_lost_moves(records, with_lost_commit(records, noted))
+
+  // Such a page is all that's left of a commit, so the other pages could be out of date.
+  if records.any(found => found is :page(_, version) and version > state.counters.writes) {
+    fail JournalLost {}
+  }
+
+  state
+}
+
+fn with_lost_moves(records: [Record], take state: State) -> State {
+  proved require all_fit(records, state.counters.layout)
+  claim never panics
+  claim terminates
+  claim result.counters.layout == old state.counters.layout
+  claim if not has_moved_unnoted(records, old state) { result == old state }
+
   while has_moved_unnoted(records, state) {
     decreases state.counters.moves_due()
-    invariant state.counters.layout == layout
+    invariant state.counters.layout == old state.counters.layout
+    invariant has_moved_unnoted(records, old state) or state == old state
 
     state.counters = state.counters.after_move()
   }
@@ -95,17 +113,20 @@ fn versions_ahead(records: [Record], counters: Counters) -> List<Size> {
   versions
 }
 
-// Once a move is noted, the next one reuses the slot that its page left. If that note is then
-// damaged, the journal points to the old slot, and the page's only copy is in what it takes for the
-// gap. No commit begins while a move is due, so that copy can't be out of date. A stranded page
-// doesn't need it.
+// If a move's note is damaged, the journal points to the page's old slot, and the page is in what
+// it takes for the gap. No commit begins while a move is due, so that copy can't be out of date.
+// It's needed if a later commit has written it, or if the next move has reused the old slot and the
+// page isn't stranded.
 fn has_moved_unnoted(records: [Record], state: State) -> Bool {
   rotation = state.counters.rotation
-  :page(moved, _) = records[rotation.gap] else return false
-  state.counters.moves_due() > 0
-    and rotation.place_in(rotation.neighbor()) == moved.number
-    and not (records[rotation.neighbor()] is :page(left, _) and left.number == moved.number)
-    and not state.stranded.any(page => page.number == moved.number)
+  :page(moved, version) = records[rotation.gap] else return false
+  if state.counters.moves_due() == 0 or rotation.place_in(rotation.neighbor()) != moved.number {
+    return false
+  }
+
+  is_in_old_slot = records[rotation.neighbor()] is :page(left, _) and left.number == moved.number
+  is_stranded = state.stranded.any(page => page.number == moved.number)
+  version > state.counters.writes or not (is_in_old_slot or is_stranded)
 }
 
 fn read_journal(layout: Layout, records: [Record]) -> State {

@@ -1,6 +1,6 @@
 import system { FakeDisk }
 import ./chip { PowerCut }
-import ./helpers { commit, new_store, page, restarted }
+import ./helpers { commit, contents, new_store, page, restarted }
 
 with Fs, Disk, FileInfo, FileControl = FakeDisk.new()
 
@@ -44,4 +44,22 @@ test "a file that's damaged is refused" {
   damaged[each(0..label_size)] ^= 1
   io.save("chip", damaged)
   expect snapshot("chip") fails BadImage.not_a_chip
+}
+
+// A sync that fails leaves its bytes readable, but no later sync saves them. The disk works in
+// blocks of 4,096 bytes, so these slots are too long for one's write to save another.
+test "a commit isn't built on pages that a failed sync lost" {
+  create("chip", Layout { pages: 3, page_size: 4096, journal: 8, gap_every: 1 }, 1000)
+  var first = Image.open("chip")
+  Fs.syncs_before_failure = 1
+  expect first.commit([page(0, [1]), page(1, [1])]) fails io.Error { .. }
+  _ = take first
+
+  Fs.syncs_before_failure = none
+  var second = Image.open("chip")
+  second.commit([page(2, [2])])
+  _ = take second
+
+  Disk.restart(0)
+  expect contents(snapshot("chip")).map(bytes => bytes[0]) == [1, 1, 2]
 }

@@ -1,6 +1,6 @@
 import system { FakeDisk }
 import ./chip { PowerCut }
-import ./helpers { commit, contents, new_store, page, restarted }
+import ./helpers { Change, Shape, applied, commit, contents, new_store, page, restarted }
 
 with Fs, Disk, FileInfo, FileControl = FakeDisk.new()
 
@@ -62,4 +62,38 @@ test "a commit isn't built on pages that a failed sync lost" {
 
   Disk.restart(0)
   expect contents(snapshot("chip")).map(bytes => bytes[0]) == [1, 1, 2]
+}
+
+// One run of the command. If `good_syncs` is given, the disk fails after that many.
+data Run { change: Change?, good_syncs: u8?, loses_power: Bool }
+
+fn first_bytes(engine: Store) -> List<List<u8>> { contents(engine).map(bytes => copy bytes[..2]) }
+
+// Returns all that the pages may be once this run has ended, whatever the disk does next.
+fn carry_out(run: Run, possible: List<List<List<u8>>>) -> List<List<List<u8>>> {
+  Fs.syncs_before_failure = run.good_syncs.map(count => Int(count) % 8)
+  var image = Image.open("chip") catch io.Error(_) { return possible }
+  before = first_bytes(image.engine)
+  expect possible.has(before)
+
+  pages = run.change?.pages(image.engine.layout()) else []
+  after = applied(before, pages)
+  image.commit(pages) catch io.Error(_) { return [before, after] }
+  [after]
+}
+
+test "pages match a plain list through any run of failed syncs and power losses" (
+  shape: Shape,
+  runs: List<Run>,
+) {
+  create("chip", Layout { ..shape.layout(), page_size: 4096 }, 1000)
+  var possible: List<List<List<u8>>> = [first_bytes(snapshot("chip"))]
+  for at, run in runs.first_items(20) {
+    possible = carry_out(run, possible)
+    if run.loses_power { Disk.restart(at) }
+  }
+
+  Fs.syncs_before_failure = none
+  Disk.restart(0)
+  expect possible.has(first_bytes(snapshot("chip")))
 }

@@ -3,8 +3,8 @@
 //     label  "GAPRING1", then 4 bytes each: pages, page size, journal, gap every, endurance, CRC-32
 //     cells  for each slot, its wear (4) and its bytes
 //
-// The label is written once. A cell is only written when its slot is, so the file has no hot spot
-// that the chip doesn't.
+// The label is written once. A cell is written when its slot is, and again if it's among the latest
+// when the chip is next opened for commits. So the file's writes wander as the chip's do.
 import crc
 import io
 import ./chip { Chip, Endurance, Slot }
@@ -47,6 +47,10 @@ pub fn Image.open(path: Path) -> Image {
   file = io.open_to_write(path, create: false)
   file.lock()
   engine = load(file)
+
+  // If an earlier sync failed, the system still shows the cells that it lost, and only writing them
+  // again will save them. A run stops at its first error, so they can only be the latest.
+  save(file, engine.chip, engine.latest_slots())
   Image { file, engine }
 }
 

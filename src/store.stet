@@ -173,6 +173,25 @@ pub fn Store.read(self, number: Size) -> List<u8> {
   page.contents
 }
 
+// The slots with the latest commit's entries and pages, and the note of the latest move since then.
+// Every other slot that a restart needs was saved before the last of these was written.
+pub fn Store.latest_slots(self) -> List<Size> {
+  var slots = List<Size>()
+  if @counters.writes == 0 { return slots }
+  for index, slot in @chip.slots {
+    is_latest = match record.decode(@layout(), slot.bytes) {
+      :blank => false
+      :page(_, version) => version == @counters.writes
+      :entry(entry) => entry.before.writes + entry.size == @counters.writes
+      :moved(noted) => noted == @counters
+    }
+
+    if is_latest { slots.push(index) }
+  }
+
+  slots
+}
+
 // Replaces these pages, and pads any short ones with zeros. First it finishes whatever a power cut
 // left undone, which is all that it does if there are no pages.
 //

@@ -48,6 +48,18 @@ test "every slot that changes is handed over to be saved" (shape: Shape, changes
   }
 }
 
+test "the latest slots are those of the last commit and move, and no others" {
+  var engine = new_store(small)
+  expect engine.latest_slots().is_empty()
+
+  commit(edit engine, [page(0, [1])])
+  expect engine.latest_slots() == [0, 3]
+
+  // The third write earns a move, whose note goes in slot 6.
+  commit(edit engine, [page(1, [1]), page(2, [1])])
+  expect engine.latest_slots() == [1, 2, 4, 5, 6]
+}
+
 // One slot may take the journal's records in two commits in a row, if the gap passes it between
 // them.
 fn expect_bookkeeping_to_wander(layout: Layout, changes: [Change]) {

@@ -113,6 +113,23 @@ test "damage is reported, and the other pages are still printed" with scenarios 
   })
 }
 
+test "a damaged wear count stops commits and the report, but not reading" with scenarios {
+  with_chip(() => {
+    _ = printed("write chip 1=aa")
+    var bytes = read_file_bytes("chip") else panic("it was just made")
+    bytes[32 + 11 * 47] ^= 1  // The last slot's count is now over 16 million.
+    write_file("chip", bytes)
+
+    damage = failure(5, "the file has a wear count that's damaged")
+    expect run_command("read chip 1") == CommandResult { ..damage, stdout: "1=aa00000000000000\n" }
+    for command in ["write chip 2=01", "recover chip", "report chip", "forecast chip --kinds 2"] {
+      expect run_command(command) == damage
+    }
+
+    expect read_file_bytes("chip") == bytes
+  })
+}
+
 test "a chip that could only show half a commit is refused, and left alone" with scenarios {
   with_chip(() => {
     expect run_command("write chip 0=aa 1=bb --cut-after 129") == failure(3, "the power was cut")

@@ -130,6 +130,29 @@ test "a damaged wear count stops commits and the report, but not reading" with s
   })
 }
 
+// Six writes leave the gap in slot 5, and pages 0 to 2 in slots 0 to 2.
+test "any damage within one cell of the file costs at most the page in it" with scenarios {
+  set_time_limit(120s)
+  slot = each(0..12)
+  with_chip(() => {
+    for changes in ["0=aa 1=01", "1=bb 2=02", "2=cc 0=aa"] { _ = printed("write chip {changes}") }
+    whole = read_file_bytes("chip") else panic("it was just made")
+    pages = printed("read chip")
+    others = pages.lines().filter(line => not line.starts_with("{slot}=")).join("\n") + "\n"
+
+    // Each byte in turn, and then all of the cell up to it.
+    for last in 0..47 {
+      for first in [last, 0] {
+        var bytes = copy whole
+        for at in first..=last { bytes[32 + slot * 47 + at] ^= 0xff }
+        write_file("chip", bytes)
+        outcome = run_command("read chip")
+        expect outcome.stdout == pages or (outcome.stdout == others and outcome.exit_code == 5)
+      }
+    }
+  })
+}
+
 test "a chip that could only show half a commit is refused, and left alone" with scenarios {
   with_chip(() => {
     expect run_command("write chip 0=aa 1=bb --cut-after 129") == failure(3, "the power was cut")

@@ -33,8 +33,20 @@ pub fn create(path: Path, layout: Layout, endurance: Endurance) {
   io.save_new(path, bytes)
 }
 
+// A chip whose pages can be read. If it has bad wear, the engine takes each slot whose count is
+// damaged to be worn out, which isn't to be reported or acted on.
+pub data Loaded { engine: Store, has_bad_wear: Bool }
+
+fn Loaded.intact(take self) -> Store {
+  if @has_bad_wear { fail BadImage.bad_wear }
+  take @engine
+}
+
 // A copy of the chip in memory. Nothing that's done to it reaches the file.
-pub fn snapshot(path: Path) -> Store {
+pub fn snapshot(path: Path) -> Store { snapshot_of_pages(path).intact() }
+
+// The same, even if a wear count is damaged.
+pub fn snapshot_of_pages(path: Path) -> Loaded {
   file = io.open(path)
   file.lock(shared: true)
   load(file)
@@ -46,7 +58,7 @@ pub type Image { file: io.File, pub readonly engine: Store }
 pub fn Image.open(path: Path) -> Image {
   file = io.open_to_write(path, create: false)
   file.lock()
-  engine = load(file)
+  engine = load(file).intact()
 
   // If an earlier sync failed, the system still shows the cells that it lost, and only writing them
   // again will save them. A run stops at its first error, so they can only be the latest.
@@ -75,7 +87,7 @@ fn save(file: io.File, chip: Chip, slots: [Size]) {
   file.sync()
 }
 
-fn load(file: io.File) -> Store {
+fn load(file: io.File) -> Loaded {
   // A run that was killed may have left writes that the disk could still lose. Nothing may be shown
   // from those, or built on them.
   claim if succeeds { io.File.sync returned _ }
@@ -88,9 +100,10 @@ fn load(file: io.File) -> Store {
 
   file.sync()
   cells = file.read_exact(label_size, cells_size) else fail BadImage.wrong_size
-  slots = cells.chunks(cell_size).map(decode_cell)
-  if slots.any(slot => slot.wear > endurance) { fail BadImage.bad_wear }
-  Store.mount(layout, Chip.new(endurance, slots))
+  var slots = cells.chunks(cell_size).map(decode_cell)
+  has_bad_wear = slots.any(slot => slot.wear > endurance)
+  for edit slot in slots { slot.wear = min(slot.wear, endurance) }
+  Loaded { engine: Store.mount(layout, Chip.new(endurance, slots)), has_bad_wear }
 }
 
 fn encode_label(layout: Layout, endurance: Endurance) -> List<u8> {

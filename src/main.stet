@@ -5,7 +5,7 @@ import io
 import system
 import ./chip { Endurance, PowerCut }
 import ./forecast { forecast }
-import ./image { BadImage, Image }
+import ./image { BadImage, Image, Loaded }
 import ./layout { Interval, JournalSize, Layout, PageCount, PageSize }
 import ./record { Page }
 import ./recovery { JournalLost }
@@ -75,9 +75,10 @@ fn write(path: Path, changes: [Text], power: Power) {
   chip.commit(pages)
 }
 
-// A damaged page doesn't hide the others: they're printed, and then the command fails.
+// A damaged page or wear count doesn't hide the other pages: they're printed, and then the command
+// fails.
 fn read(path: Path, wanted: [Size]) -> u8 {
-  engine = image.snapshot(path)
+  Loaded { engine, has_bad_wear } = image.snapshot_of_pages(path)
   numbers = if wanted.is_empty() {
     List.filled_by(engine.layout().pages, n => Size(n))
   } else {
@@ -95,6 +96,7 @@ fn read(path: Path, wanted: [Size]) -> u8 {
   }
 
   io.write_stdout(output)
+  if has_bad_wear { fail BadImage.bad_wear }
   exit_code
 }
 

@@ -100,6 +100,17 @@ test "a worn-out chip refuses the commit, and can still be read" with scenarios 
   })
 }
 
+// The cut comes in page 1's own slot, and uses up the last write that it tolerates.
+test "a recovery that wear stops doesn't deny the commit" with scenarios {
+  scenarios.run(main, autostart: false, () => {
+    _ = printed("format chip --pages 2 --page-size 1 --journal 8 --endurance 1")
+    expect run_command("write chip 1=03 --cut-after 40") == failure(3, "the power was cut")
+    expect run_command("recover chip")
+      == failure(4, "slot 1 is worn out, so what the cut left can't be finished")
+    expect printed("read chip") == "0=00\n1=03\n"
+  })
+}
+
 test "damage is reported, and the other pages are still printed" with scenarios {
   with_chip(() => {
     var bytes = read_file_bytes("chip") else panic("it was just made")

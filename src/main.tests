@@ -111,6 +111,24 @@ test "a recovery that wear stops doesn't deny the commit" with scenarios {
   })
 }
 
+// `pages` is what the chip reads as once the latest commit that was asked for has been made.
+fn expect_no_false_denial(command: Str, pages: Str) {
+  is_denied = run_command(command).stderr.contains("the commit wasn't made")
+  expect not (is_denied and printed("read chip") == pages)
+}
+
+test "after any cut on a frail chip, a commit is denied only if it isn't there" with scenarios {
+  (endurance, cut) = (each(1..=2), each(0..8) * 36 + 4)
+  scenarios.run(main, autostart: false, () => {
+    _ = printed(
+      "format chip --pages 2 --page-size 1 --journal 8 --gap-every 1 --endurance {endurance}"
+    )
+    expect_no_false_denial("write chip 0=01 1=01 --cut-after {cut}", "0=01\n1=01\n")
+    expect_no_false_denial("recover chip", "0=01\n1=01\n")
+    expect_no_false_denial("write chip 0=02 1=02", "0=02\n1=02\n")
+  })
+}
+
 test "damage is reported, and the other pages are still printed" with scenarios {
   with_chip(() => {
     var bytes = read_file_bytes("chip") else panic("it was just made")

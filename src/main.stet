@@ -75,6 +75,18 @@ fn write(path: Path, changes: [Text], power: Power) {
   chip.commit(pages)
 }
 
+// It has no commit of its own to refuse, and the one that it finishes has been made.
+fn recover(path: Path, power: Power) -> u8 {
+  write(path, [], power) catch WornOut(worn) {
+    return complain(
+      :worn_out,
+      "slot {worn.slot} is worn out, so what the cut left can't be finished",
+    )
+  }
+
+  0
+}
+
 // A damaged page or wear count doesn't hide the other pages: they're printed, and then the command
 // fails.
 fn read(path: Path, wanted: [Size]) -> u8 {
@@ -116,7 +128,7 @@ fn run(command: Command) -> u8 {
     }
     :write(chip, changes, power) => write(chip.path(), changes, power)
     :read(chip, pages) => return read(chip.path(), pages)
-    :recover(chip, power) => write(chip.path(), [], power)
+    :recover(chip, power) => return recover(chip.path(), power)
     :report(chip) => io.write_stdout(report.report(image.snapshot(chip.path())))
     :station(chip, shift) => run_station(chip.path(), shift)
     :forecast(chip, outlook) => {

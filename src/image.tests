@@ -1,3 +1,4 @@
+import codec
 import system { FakeDisk }
 import ./chip { PowerCut }
 import ./helpers { Change, Shape, applied, commit, contents, new_store, page, restarted }
@@ -24,6 +25,32 @@ test "the file holds just what a chip in memory would, even after a cut" {
 
   _ = take image
   expect snapshot("chip") == restarted(expected)
+}
+
+// The label and cells of a chip that an earlier build wrote, and whose power was cut in page 1's
+// own slot.
+const sample: List<Text> = [
+  "47415052494e47310000000200000001000000040000000100000032e820972c",
+  "00000002040100000000000000050000050000000000000000000000000000000000004967a7c704",
+  "0000000303010000000000000004000104000000000000000000000000000000000000ecca781903",
+  "0000000605010000000000000004000104000000000000000000000000000000000000ecca781904",
+  "000000030302000000020000000000000004000000000000000400015595b76600000553e00d9c03",
+  "0000000204030000000100000000000000050000000000000005000000000000000000a16b179904",
+  "000000030302000000010000000000000005000000000000000500015567dce50001066861badb03",
+  "000000030303000000020000000000000004000000000000000400000000000000000053ac27be03",
+]
+
+test "a file from an earlier build is read and recovered" {
+  io.save("chip", codec.from_hex(sample.join("")) else panic("the sample is hex"))
+  found = snapshot("chip")
+  expect found.layout() == Layout { pages: 2, page_size: 1, journal: 4, gap_every: 1 }
+  expect found.chip.endurance == 50
+  expect found.chip.slots.map(slot => slot.wear) == [3, 2, 4, 2, 3, 2, 2]
+  expect contents(found) == [[5], [6]] and found.counters.moves == 5
+
+  var image = Image.open("chip")
+  image.commit([])
+  expect contents(image.engine) == [[5], [6]] and image.engine.counters.moves == 6
 }
 
 test "a file that's damaged is refused" {

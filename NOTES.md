@@ -8,6 +8,15 @@
   spare slots, since finding one would need a mapping table.
 - **What does a cut do to the byte that's being written?** I take each byte to be written whole or
   not at all, and a slot's bytes to be written in order.
+- **Should attempts that are cut wander too?** They go back to the same journal slot, so a station whose
+  power fails at every start wears that slot out, and then no commit is taken. Skipping a torn slot
+  would need a third counter in the records.
+- **How much damage should a chip survive?** I allow for one slot, as set out below. Closing the gaps
+  there would need a second copy of each journal entry. No command salvages a chip that's refused.
+- **Should the file's wear counts have a checksum?** They have none, so a damaged count is believed
+  unless it's above the endurance. Adding one would change the file's format.
+- **Should `format` fit the gap's pace to the chip's size?** It takes any `--gap-every`, and 16 by default.
+  With 8,192 pages and the other defaults, a busy page wears out a slot before the gap has lapped twice.
 
 ## Rules that must always hold
 1. After a power cut at any byte, every page is in exactly one slot, and no two pages share one.
@@ -22,7 +31,8 @@
 ## Other rules that a user would notice
 - A commit that ends in a cut or a disk error may still have happened. `read` says which.
 - A commit is refused whole if any slot that it or its moves would write is too worn. Commits to
-  other pages go on until the gap or the journal needs that slot.
+  other pages go on until the gap or the journal needs that slot. But if a cut leaves a page or a move
+  waiting for a worn-out slot, every commit is refused. The page is still read from the journal.
 - Formatting doesn't count as wear. A write that's cut counts, once any byte of it has landed.
 - A journal slot isn't copied when it moves into the gap, since the move's note replaces its contents.
 - A damaged page stays damaged until it's written again, unless a restart finds its latest contents in
@@ -31,7 +41,12 @@
   whose page a cut kept from its own slot. That commit was never reported as done, and it's undone,
   though a page whose slot the cut tore may then read as damaged. If some of its pages had reached their
   own slots, the chip is refused, since it could only show half of that commit.
-- After the real disk reports an error, the next run trusts what the system says the file holds.
+- Two or more damaged slots may get the chip refused. If they take both a commit's entries and all its
+  pages, it's undone without warning, even though it was reported as done.
+- With a wear count that's above the endurance, `read` prints the pages and exits with 5, and the other
+  commands refuse the chip. All of them refuse a damaged label.
+- After the real disk reports an error, `read` may show a commit that a power loss would still undo.
+  The next `write`, `recover` or `station` first saves the latest cells again, which isn't wear.
 - `format` never replaces a file. Runs on one chip take turns, and `station` holds it until it ends.
 - `station` keeps the faults that it committed before a cut or wear stopped it, but doesn't print them.
 - The upper limits on pages, the journal and endurance come from the widths of the fields on the chip.

@@ -67,22 +67,27 @@ covers the calls that return: that a commit never panics is only tested.
 - Records, the file's label and its cells decode to what was encoded.
 - Mounting a chip never panics or hangs, whatever bytes its slots hold.
 - The simulated chip counts each write against the slot that took it, and no other.
-- The file is synced when it's loaded, and after the last write of each batch.
+- Loading the file syncs it, and saving a batch of slots ends with a sync.
 
 ## What's checked as it runs
 
 - That a slot has life left, on every write.
 - That counters read from a slot are ones that the engine could have reached.
+- That no slot has a page from a later commit than the one that a restart settles on. It's proved that
+  every restart either meets this or refuses the chip, however many slots are damaged.
 
 ## What's only tested
 
 - **Damage.** One damaged slot costs at most the page in it, with the exception that NOTES.md gives.
   The tests cut each commit before and inside each slot write, through two laps of the gap on four
   small chips and in generated runs. They damage each slot in turn, and then cut the next commit too.
-- **The real disk.** That each cell goes to its place in the file, and that the file survives kills,
-  power losses, errors, a disk that keeps only some of a batch's slots, and runs that overlap. There,
-  torn slots and the entries of abandoned commits are told apart by 32-bit checksums.
+  Others damage each byte of a small file's cells, and each stretch of the journal's latest records.
+- **The real disk.** That each batch is saved before the next begins, and each cell in its place in the
+  file. That the file survives kills, power losses, runs of failed syncs, a disk that keeps only some
+  of a batch's slots, and runs that overlap. There, torn slots and the entries of abandoned commits
+  are told apart by 32-bit checksums.
 - **Wear.** That a commit is refused for wear just when it would outwear a slot, that one busy page
   wears all slots alike, and that the report shows every write. The proofs would allow an engine that
   called every chip worn out.
-- The command line, the station, the forecast, and that the records' bytes are as documented.
+- The command line, the station, the forecast, that the records' bytes are as documented, and that an
+  earlier build's file is still read.

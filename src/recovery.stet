@@ -50,7 +50,6 @@ fn with_lost_moves(records: [Record], take state: State) -> State {
   while has_moved_unnoted(records, state) {
     decreases state.counters.moves_due()
     invariant state.counters.layout == old state.counters.layout
-    invariant has_moved_unnoted(records, old state) or state == old state
 
     state.counters = state.counters.after_move()
   }

@@ -16,7 +16,7 @@
 - **Should the file's wear counts have a checksum?** They have none, so a damaged count is believed
   unless it's above the endurance. Adding one would change the file's format.
 - **Should `format` fit the gap's pace to the chip's size?** It takes any `--gap-every`, and 16 by default.
-  With 8,192 pages and the other defaults, a busy page wears out a slot before the gap has lapped twice.
+  With 8,192 pages and the other defaults, the station wears out a slot after 187,649 faults.
 
 ## Rules that must always hold
 1. After a power cut at any byte, every page is in exactly one slot, and no two pages share one.
@@ -42,7 +42,7 @@
   though a page whose slot the cut tore may then read as damaged. If some of its pages had reached their
   own slots, the chip is refused, since it could only show half of that commit.
 - Two or more damaged slots may get the chip refused. If they take both a commit's entries and all its
-  pages, it's undone without warning, even though it was reported as done.
+  pages, it may be undone without warning, even though it was reported as done.
 - With a wear count that's above the endurance, `read` prints the pages and exits with 5, and the other
   commands refuse the chip. All of them refuse a damaged label.
 - After the real disk reports an error, `read` may show a commit that a power loss would still undo.

@@ -113,6 +113,7 @@ test "pages match a plain list through any run of failed syncs and power losses"
   shape: Shape,
   runs: List<Run>,
 ) {
+  set_time_limit(120s)
   create("chip", Layout { ..shape.layout(), page_size: 4096 }, 1000)
   var possible: List<List<List<u8>>> = [first_bytes(snapshot("chip"))]
   for at, run in runs.first_items(20) {

@@ -31,6 +31,56 @@ test "pages are written and read" with scenarios {
   })
 }
 
+fn expect_warning(command: Str, advice: Str = "") {
+  warning = "gapring: the chip may wear out early, before a busy page has gone round it{advice}\n"
+  expect run_command(command) == CommandResult { exit_code: 0, stderr: warning }
+}
+
+fn new_small_report(pace: Str, endurance: Int) -> Text {
+  """
+    3 pages of 1 byte, a journal of 4 slots, and a move every {pace}
+    start 0, gap 7, after 0 writes and 0 moves
+
+    slot  holds      wear
+       0  page 0        0
+       1  page 1        0
+       2  page 2        0
+       3  journal 0     0
+       4  journal 1     0
+       5  journal 2     0
+       6  journal 3     0
+       7  gap           0
+
+    wear: least 0, mean 0, most 0, of {endurance} tolerated
+
+    """
+}
+
+// With a move every 2 writes, a round wears each of these 8 slots 48 times.
+test "format fits the pace to the chip" with scenarios {
+  scenarios.run(main, autostart: false, () => {
+    expect printed("format a --pages 3 --page-size 1 --journal 4 --endurance 96") == ""
+    expect printed("report a") == new_small_report("2 writes", 96)
+    expect printed("format b --pages 3 --page-size 1 --journal 4 --endurance 95") == ""
+    expect printed("report b") == new_small_report("1 write", 95)
+    expect printed("format usual") == ""
+    expect printed("report usual").contains(", and a move every 16 writes\n")
+  })
+}
+
+test "format warns of a chip that will wear out early, and still makes it" with scenarios {
+  scenarios.run(main, autostart: false, () => {
+    options = "--pages 3 --page-size 1 --journal 4 --gap-every 2"
+    expect_warning("format c {options} --endurance 47", ": try --gap-every 1")
+    expect printed("report c") == new_small_report("2 writes", 47)
+    expect printed("format enough {options} --endurance 48") == ""
+    expect_warning("format d --pages 4096 --endurance 10000")
+
+    // There's nothing to warn of if no chip was made.
+    expect run_command("format c {options} --endurance 47") == failure(1, "\"c\": it already exists")
+  })
+}
+
 test "a wrong request is refused, and leaves the file alone" with scenarios {
   with_chip(() => {
     before = read_file_bytes("chip")

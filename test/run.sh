@@ -35,3 +35,10 @@ for delay in 0.02 0.05 0.1; do
   "$PROGRAM" station shared --faults 0 > counts
   expect "total: $(awk '/^fault/ { sum += $3 } END { print sum }' counts)" "$(tail -n 1 counts)"
 done
+
+# A large chip's default pace moves a busy page on before it wears its slot out.
+"$PROGRAM" format big --pages 8192 2> err
+expect "$(cat err)" ""
+expect "$("$PROGRAM" forecast big --kinds 1 --faults 500000)" "nothing wears out in 500,000 more faults
+a total at a fixed address would last for 100,000 in all
+wear: least 60, mean 365, most 41,084, of 100,000 tolerated"

@@ -2,6 +2,7 @@
 import server/scenarios {
   CommandResult, check_all_or_nothing, check_concurrent, read_file_bytes, run_command, write_file,
 }
+import ./helpers { commit, new_store, page }
 
 fn printed(command: Str) -> Text {
   outcome = run_command(command)
@@ -77,7 +78,40 @@ test "format warns of a chip that will wear out early, and still makes it" with 
     expect_warning("format d --pages 4096 --endurance 10000")
 
     // There's nothing to warn of if no chip was made.
-    expect run_command("format c {options} --endurance 47") == failure(1, "\"c\": it already exists")
+    expect run_command("format c {options} --endurance 47")
+      == failure(1, "\"c\": it already exists")
+  })
+}
+
+// Commits one page over and over, until it has been in every slot of a new chip or wear stops it.
+fn does_a_busy_page_go_round(layout: Layout, endurance: Endurance, busy: Size) -> Bool {
+  var engine = new_store(layout, endurance), visited = Set<Size>()
+  while visited.size < layout.slot_count() {
+    commit(edit engine, [page(busy, [1])]) catch WornOut(_) { return false }
+    if engine.chip.slots.any(slot => slot.wear == endurance) { return false }
+    visited.add(engine.counters.page_slot(busy))
+  }
+
+  true
+}
+
+// The endurance is twice the wear of a round at `pace`, and a little more if there's some to spare.
+data Frail { pages: Int, journal: Int, pace: Int, spare: Int, busy: Size }
+  where 1 <= pages <= 12 and 4 <= journal <= 12 and 1 <= pace <= 18 and 0 <= spare <= 20
+
+test "a busy page visits every slot of any chip that has the life for it" (
+  chip: Frail,
+  is_pace_given: Bool,
+) with scenarios {
+  set_time_limit(120s)
+  Frail { pages, journal, pace, spare, busy } = chip
+  endurance = 4 * (pages + journal + 1) * (pace + 1) + spare
+  scenarios.run(main, autostart: false, () => {
+    options = "--pages {pages} --page-size 1 --journal {journal} --endurance {endurance}"
+    _ = printed("format chip {options}" + if is_pace_given { " --gap-every {pace}" } else { "" })
+    gap_every = read_file_bytes("chip")?.be32(20) else panic("the label has the pace")
+    layout = Layout { pages, page_size: 1, journal, gap_every }
+    expect does_a_busy_page_go_round(layout, endurance, busy % pages)
   })
 }
 

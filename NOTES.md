@@ -15,8 +15,6 @@
   there would need a second copy of each journal entry. No command salvages a chip that's refused.
 - **Should the file's wear counts have a checksum?** They have none, so a damaged count is believed
   unless it's above the endurance. Adding one would change the file's format.
-- **Should `format` fit the gap's pace to the chip's size?** It takes any `--gap-every`, and 16 by default.
-  With 8,192 pages and the other defaults, the station wears out a slot after 187,649 faults.
 
 ## Rules that must always hold
 1. After a power cut at any byte, every page is in exactly one slot, and no two pages share one.
@@ -27,6 +25,8 @@
 5. No address is rewritten on every commit to keep the counters or the journal.
 6. No slot is written more often than it tolerates, and a worn-out chip can still be read.
 7. The report shows every write that each slot has taken.
+8. Where the wear of a round is at most half the endurance, and the power stays on, one busy page visits
+   every slot of a new chip before any wears out.
 
 ## Other rules that a user would notice
 - A commit that ends in a cut or a disk error may still have happened. `read` says which.

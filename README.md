@@ -34,8 +34,14 @@ request, 3 for a power cut, 4 for a worn-out slot and 5 for damage.
 - **A commit** goes to the journal and then to its pages' own slots. **A move** copies the neighbor
   and then notes the new counters in the journal. Neither writes over what a restart would need.
 
-A busy page stays in one slot for (pages + journal + 1) × gap-every writes, so keep that well below
-the endurance. Each slot is 35 bytes longer than a page, for the journal's fields and a checksum.
+While a busy page goes once round the chip, each slot takes about 2 × (pages + journal + 1) ×
+(gap-every + 1) writes, which is *the wear of a round*. Without `--gap-every`, `format` picks the
+largest number from 1 to 16 for which that's at most half the endurance, or 1 if there's none. So the
+default chip gets 16, and one of 8,192 pages gets 2. A pace that you give is used as given, and a chip
+keeps its pace for life. If the wear of a round is more than the endurance, `format` still makes the
+chip, but warns that it may wear out early, and names the pace that it would have picked if that differs.
+
+Each slot is 35 bytes longer than a page, for the journal's fields and a checksum.
 
 In src/, start with rotation.stet, plan.stet and recovery.stet. store.stet is the engine, chip.stet
 the simulated chip, and image.stet its file. promise.stet states the main proof as a short program.
@@ -67,6 +73,8 @@ covers the calls that return: that a commit never panics is only tested.
 - Records, the file's label and its cells decode to what was encoded.
 - Mounting a chip never panics or hangs, whatever bytes its slots hold.
 - The simulated chip counts each write against the slot that took it, and no other.
+- The pace that's worked out for a new chip is the default given above. That `format` uses it, and
+  when it warns, are only tested.
 - Loading the file syncs it, and saving a batch of slots ends with a sync.
 
 ## What's checked as it runs
@@ -88,6 +96,7 @@ covers the calls that return: that a commit never panics is only tested.
   are told apart by 32-bit checksums.
 - **Wear.** That a commit is refused for wear just when it would outwear a slot, that one busy page
   wears all slots alike, and that the report shows every write. The proofs would allow an engine that
-  called every chip worn out.
+  called every chip worn out. On small generated chips, that a busy page visits every slot before any
+  wears out, where the wear of a round is at most half the endurance.
 - The command line, the station, the forecast, that the records' bytes are as documented, and that an
   earlier build's file is still read.

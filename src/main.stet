@@ -7,6 +7,7 @@ import ./chip { Endurance, PowerCut }
 import ./forecast { forecast }
 import ./image { BadImage, Image, Loaded }
 import ./layout { Interval, JournalSize, Layout, PageCount, PageSize }
+import ./pace
 import ./record { Page }
 import ./recovery { JournalLost }
 import ./report
@@ -26,10 +27,12 @@ type Command =
 type Changes = List<Text> where it.size > 0
 
 data Format {
-  pages: PageCount = 32,  // how many pages it holds
-  page_size: PageSize = 32,  // bytes in a page
+  pages: PageCount = 32,      // how many pages it holds
+  page_size: PageSize = 32,   // bytes in a page
   journal: JournalSize = 16,  // slots for the journal: four for each page of the largest commit
-  gap_every: Interval = 16,  // page writes between moves of the gap
+  // page writes between moves of the gap: by default the largest N from 1 to 16 for which
+  // 2 * (pages + journal + 1) * (N + 1) is at most half the endurance, or 1 if there's none
+  gap_every: Interval?,
   endurance: Endurance = 100_000,  // writes that a slot tolerates
 }
 
@@ -55,6 +58,20 @@ Shift is cli.Cli { cut_after as "--cut-after BYTES" }
 Power is cli.Cli { cut_after as "--cut-after BYTES" }
 
 type BadChange { position: Int }
+
+fn format(path: Path, options: Format) {
+  Format { pages, page_size, journal, gap_every, endurance } = options
+  fitting = pace.default_for(pages, journal, endurance)
+  layout = Layout { pages, page_size, journal, gap_every: gap_every else fitting }
+  image.create(path, layout, endurance)
+
+  if pace.wears_out_early(layout, endurance) {
+    advice = if layout.gap_every == fitting { "" } else { ": try --gap-every {fitting}" }
+    io.print_error(
+      "gapring: the chip may wear out early, before a busy page has gone round it{advice}"
+    )
+  }
+}
 
 fn parse_change(text: Str) -> Page? {
   (number, digits) = text.cut('=')
@@ -122,10 +139,7 @@ fn run_station(path: Path, shift: Shift) {
 
 fn run(command: Command) -> u8 {
   match command {
-    :format(chip, options) => {
-      Format { pages, page_size, journal, gap_every, endurance } = options
-      image.create(chip.path(), Layout { pages, page_size, journal, gap_every }, endurance)
-    }
+    :format(chip, options) => format(chip.path(), options)
     :write(chip, changes, power) => write(chip.path(), changes, power)
     :read(chip, pages) => return read(chip.path(), pages)
     :recover(chip, power) => return recover(chip.path(), power)

@@ -37,9 +37,9 @@ fn expect_warning(command: Str, advice: Str = "") {
   expect run_command(command) == CommandResult { exit_code: 0, stderr: warning }
 }
 
-fn new_small_report(pace: Str, endurance: Int) -> Text {
+fn new_small_report(interval: Str, endurance: Int) -> Text {
   """
-    3 pages of 1 byte, a journal of 4 slots, and a move every {pace}
+    3 pages of 1 byte, a journal of 4 slots, and a move every {interval}
     start 0, gap 7, after 0 writes and 0 moves
 
     slot  holds      wear
@@ -95,20 +95,23 @@ fn does_a_busy_page_go_round(layout: Layout, endurance: Endurance, busy: Size) -
   true
 }
 
-// The endurance is twice the wear of a round at `pace`, and a little more if there's some to spare.
-data Frail { pages: Int, journal: Int, pace: Int, spare: Int, busy: Size }
-  where 1 <= pages <= 12 and 4 <= journal <= 12 and 1 <= pace <= 18 and 0 <= spare <= 20
+// The endurance is twice the wear of a round at `interval`, and a little more if there's some to
+// spare.
+data Frail { pages: Int, journal: Int, interval: Int, spare: Int, busy: Size }
+  where 1 <= pages <= 12 and 4 <= journal <= 12 and 1 <= interval <= 18 and 0 <= spare <= 20
 
 test "a busy page visits every slot of any chip that has the life for it" (
   chip: Frail,
   is_pace_given: Bool,
 ) with scenarios {
   set_time_limit(120s)
-  Frail { pages, journal, pace, spare, busy } = chip
-  endurance = 4 * (pages + journal + 1) * (pace + 1) + spare
+  Frail { pages, journal, interval, spare, busy } = chip
+  endurance = 4 * (pages + journal + 1) * (interval + 1) + spare
   scenarios.run(main, autostart: false, () => {
     options = "--pages {pages} --page-size 1 --journal {journal} --endurance {endurance}"
-    _ = printed("format chip {options}" + if is_pace_given { " --gap-every {pace}" } else { "" })
+    _ = printed(
+      "format chip {options}" + if is_pace_given { " --gap-every {interval}" } else { "" }
+    )
     gap_every = read_file_bytes("chip")?.be32(20) else panic("the label has the pace")
     layout = Layout { pages, page_size: 1, journal, gap_every }
     expect does_a_busy_page_go_round(layout, endurance, busy % pages)
@@ -176,7 +179,7 @@ test "the station's counts carry on from one run to the next" with scenarios {
 
 test "a worn-out chip refuses the commit, and can still be read" with scenarios {
   with_chip(() => {
-    _ = printed("format frail --page-size 1 --endurance 1")
+    expect_warning("format frail --page-size 1 --gap-every 16 --endurance 1", ": try --gap-every 1")
     _ = printed("write frail 5=01")
     expect run_command("write frail 5=02")
       == failure(4, "slot 5 is worn out, so the commit wasn't made")
@@ -187,7 +190,7 @@ test "a worn-out chip refuses the commit, and can still be read" with scenarios 
 // The cut comes in page 1's own slot, and uses up the last write that it tolerates.
 test "a recovery that wear stops doesn't deny the commit" with scenarios {
   scenarios.run(main, autostart: false, () => {
-    _ = printed("format chip --pages 2 --page-size 1 --journal 8 --endurance 1")
+    expect_warning("format chip --pages 2 --page-size 1 --journal 8 --endurance 1")
     expect run_command("write chip 1=03 --cut-after 40") == failure(3, "the power was cut")
     expect run_command("recover chip")
       == failure(4, "slot 1 is worn out, so what the cut left can't be finished")
@@ -204,7 +207,7 @@ fn expect_no_false_denial(command: Str, pages: Str) {
 test "after any cut on a frail chip, a commit is denied only if it isn't there" with scenarios {
   (endurance, cut) = (each(1..=2), each(0..8) * 36 + 4)
   scenarios.run(main, autostart: false, () => {
-    _ = printed(
+    expect_warning(
       "format chip --pages 2 --page-size 1 --journal 8 --gap-every 1 --endurance {endurance}"
     )
     expect_no_false_denial("write chip 0=01 1=01 --cut-after {cut}", "0=01\n1=01\n")

@@ -269,6 +269,30 @@ test "any damage within one cell of the file costs at most the page in it" with 
   })
 }
 
+const lost_commit = "gapring: the last commit is lost, since only part of it is left\n"
+
+// The cut comes once page 0 is in its own slot, and then the entry of page 1 is damaged.
+test "a cut and one damaged entry don't hide the other pages" with scenarios {
+  scenarios.run(main, autostart: false, () => {
+    _ = printed("format s --pages 8 --page-size 1")
+    _ = printed("write s 0=0a 1=0b 5=0c")
+    expect run_command("write s 0=aa 1=bb --cut-after 108") == failure(3, "the power was cut")
+    var bytes = read_file_bytes("s") else panic("it was just made")
+    bytes[521] ^= 1
+    write_file("s", bytes)
+
+    expect run_command("read s") == CommandResult {
+      exit_code: 5,
+      stdout: "1=0b\n2=00\n3=00\n4=00\n5=0c\n6=00\n7=00\n",
+      stderr: lost_commit + "gapring: page 0 is damaged\n",
+    }
+
+    expect run_command("read s 5")
+      == CommandResult { exit_code: 5, stdout: "5=0c\n", stderr: lost_commit }
+    expect read_file_bytes("s") == bytes
+  })
+}
+
 test "a chip that could only show half a commit is refused, and left alone" with scenarios {
   with_chip(() => {
     expect run_command("write chip 0=aa 1=bb --cut-after 129") == failure(3, "the power was cut")

@@ -2,7 +2,9 @@
 import server/scenarios {
   CommandResult, check_all_or_nothing, check_concurrent, read_file_bytes, run_command, write_file,
 }
-import ./helpers { commit, new_store, page }
+import ./helpers { Change, Shape, commit, contents, new_store, page, restarted }
+import ./record
+import ./store { Store }
 
 fn printed(command: Str) -> Text {
   outcome = run_command(command)
@@ -290,6 +292,66 @@ test "a cut and one damaged entry don't hide the other pages" with scenarios {
     expect run_command("read s 5")
       == CommandResult { exit_code: 5, stdout: "5=0c\n", stderr: lost_commit }
     expect read_file_bytes("s") == bytes
+  })
+}
+
+// Commits these pages to the file named chip, and to its twin in memory.
+fn write_to_both(edit twin: Store, pages: [Page], cut_after: Size) {
+  changes = pages.map(change => "{change.number}={codec.hex(change.contents)}").join(" ")
+  twin.cut_power_after(cut_after)
+  var exit_code = 0
+  commit(edit twin, pages) catch PowerCut(_) { exit_code = 3 }
+  twin = restarted(twin)
+  expect run_command("write chip {changes} --cut-after {cut_after}").exit_code == exit_code
+}
+
+// Damages each slot of the file in turn. `earlier` is the pages before the commit that was cut.
+fn expect_the_other_pages(twin: Store, earlier: [List<u8>], unfinished: [Page]) {
+  whole = read_file_bytes("chip") else panic("it was just made")
+  for slot, held in twin.chip.slots {
+    var bytes = copy whole
+    bytes[32 + slot * (4 + held.bytes.size) + 16] ^= 1
+    write_file("chip", bytes)
+    outcome = run_command("read chip")
+    lines = outcome.stdout.lines()
+
+    // The pages that it prints are all from before the commit, or all from after it.
+    expect [copy earlier, contents(twin)].any(pages => {
+      expected = List.filled_by(pages.size, number => "{number}={codec.hex(pages[number])}")
+      lines.all(line => expected.any(other => other == line))
+    })
+
+    for number in 0..earlier.size {
+      if lines.any(line => line.starts_with("{number}=")) { continue }
+      expect twin.counters.page_slot(number) == slot
+        or unfinished.any(change => change.number == number)
+      expect outcome.exit_code == 5 and outcome.stderr.contains("page {number} is damaged\n")
+    }
+  }
+}
+
+test "after any cut, one damaged slot hides only its page and those of the unfinished commit" (
+  shape: Shape,
+  changes: List<Change>,
+  last: Change,
+) with scenarios {
+  set_time_limit(120s)
+  layout = shape.layout()
+  scenarios.run(main, autostart: false, () => {
+    options = "--pages {layout.pages} --journal {layout.journal} --gap-every {layout.gap_every}"
+    _ = printed("format chip --page-size 2 {options}")
+    var twin = new_store(layout)
+    for change in changes.first_items(20) { write_to_both(edit twin, change.pages(layout), 9999) }
+
+    // The cuts come before and inside each write of an entry or a page, and of the first move.
+    before = read_file_bytes("chip") else panic("it was just made")
+    pages = last.pages(layout)
+    for halves in 0..=4 * pages.size + 4 {
+      write_file("chip", before)
+      var cut = copy twin
+      write_to_both(edit cut, pages, halves * record.slot_size(layout) / 2)
+      expect_the_other_pages(cut, contents(twin), if cut.stranded.is_empty() { [] } else { pages })
+    }
   })
 }
 

@@ -12,7 +12,7 @@
   power fails at every start wears that slot out, and then no commit is taken. Skipping a torn slot
   would need a third counter in the records.
 - **How much damage should a chip survive?** I allow for one slot, as set out below. Closing the gaps
-  there would need a second copy of each journal entry. No command salvages a chip that's refused.
+  there would need a second copy of each journal entry.
 - **Should the file's wear counts have a checksum?** They have none, so a damaged count is believed
   unless it's above the endurance. Adding one would change the file's format.
 
@@ -27,6 +27,9 @@
 7. The report shows every write that each slot has taken.
 8. Where the wear of a round is at most half the endurance, and the power stays on, one busy page visits
    every slot of a new chip before any wears out.
+9. With one damaged slot, cut or no cut, `read` prints every page but the one in that slot and those of
+   an unfinished commit.
+10. `read` never prints new contents for one page of a commit and old contents for another.
 
 ## Other rules that a user would notice
 - A commit that ends in a cut or a disk error may still have happened. `read` says which.
@@ -37,10 +40,12 @@
 - A journal slot isn't copied when it moves into the gap, since the move's note replaces its contents.
 - A damaged page stays damaged until it's written again, unless a restart finds its latest contents in
   the journal or the gap. `read` still prints the other pages.
-- One damaged slot costs at most the page in it, even after a cut. The exception is a journal entry
-  whose page a cut kept from its own slot. That commit was never reported as done, and it's undone,
-  though a page whose slot the cut tore may then read as damaged. If some of its pages had reached their
-  own slots, the chip is refused, since it could only show half of that commit.
+- If a journal entry is damaged, and a cut kept its page from its own slot, that commit is undone. It was
+  never reported as done. A page whose slot the cut tore may then read as damaged. If none of its pages
+  had reached their own slots, nothing is said of the commit, and the chip goes on taking commits.
+- If some had, `read` says that the last commit is lost. It names those pages as damaged, even if they
+  were given the contents that they had, or the journal still has their old ones. It exits with 5, or
+  with 2 if it's asked for a page that the chip doesn't have. Every other command refuses the chip.
 - Two or more damaged slots may get the chip refused. If they take both a commit's entries and all its
   pages, it may be undone without warning, even though it was reported as done.
 - With a wear count that's above the endurance, `read` prints the pages and exits with 5, and the other

@@ -23,6 +23,11 @@ The forecast is about 1,150,000 faults, where a counter at a fixed address would
 `gapring COMMAND --help` lists the options. The exit code is 1 for a file error, 2 for a wrong
 request, 3 for a power cut, 4 for a worn-out slot and 5 for damage.
 
+`read` prints the pages that damage has spared, and names the others. If a cut and a damaged journal
+entry leave only part of the last commit, it says that the commit is lost, prints each page whose own
+slot still has what it held before, and exits with 5. Every other command refuses that chip, so write
+the pages to a new one.
+
 ## How it works
 
 - **Two counters locate any page.** With N places in N + 1 slots, place p is in slot
@@ -72,6 +77,8 @@ covers the calls that return: that a commit never panics is only tested.
 - A slot write that's cut between any two bytes is never taken for a whole one, whatever the data.
 - Records, the file's label and its cells decode to what was encoded.
 - Mounting a chip never panics or hangs, whatever bytes its slots hold.
+- A chip that mounts is read as it is, with no commit called lost. Once a commit is lost, a page is read
+  just when its own slot has it whole from before that commit. Printing them is only tested.
 - The simulated chip counts each write against the slot that took it, and no other.
 - The pace that's worked out for a new chip is the default given above. That `format` uses it, and
   when it warns, are only tested.
@@ -83,10 +90,12 @@ covers the calls that return: that a commit never panics is only tested.
 - That counters read from a slot are ones that the engine could have reached.
 - That no slot has a page from a later commit than the one that a restart settles on. It's proved that
   every restart either meets this or refuses the chip, however many slots are damaged.
+- That before `read` takes a commit as undone, an entry of it is left, and no slot has a page from a
+  later one. It's proved that the chip is refused otherwise.
 
 ## What's only tested
 
-- **Damage.** One damaged slot costs at most the page in it, with the exception that NOTES.md gives.
+- **Damage.** One damaged slot costs at most the page in it and those of an unfinished commit.
   The tests cut each commit before and inside each slot write, through two laps of the gap on four
   small chips and in generated runs. They damage each slot in turn, and then cut the next commit too.
   Others damage each byte of a small file's cells, and each stretch of the journal's latest records.

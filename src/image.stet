@@ -33,20 +33,21 @@ pub fn create(path: Path, layout: Layout, endurance: Endurance) {
   io.save_new(path, bytes)
 }
 
-// A chip whose pages can be read. If it has bad wear, the engine takes each slot whose count is
-// damaged to be worn out, which isn't to be reported or acted on.
-pub data Loaded { engine: Store, has_bad_wear: Bool }
+// What a file holds. If it has bad wear, each slot whose count is damaged is taken to be worn out,
+// which isn't to be reported or acted on.
+pub data Loaded { layout: Layout, chip: Chip, has_bad_wear: Bool }
 
 fn Loaded.intact(take self) -> Store {
+  engine = Store.mount(@layout, take @chip)
   if @has_bad_wear { fail BadImage.bad_wear }
-  take @engine
+  engine
 }
 
 // A copy of the chip in memory. Nothing that's done to it reaches the file.
-pub fn snapshot(path: Path) -> Store { snapshot_of_pages(path).intact() }
+pub fn snapshot(path: Path) -> Store { unmounted_snapshot(path).intact() }
 
-// The same, even if a wear count is damaged.
-pub fn snapshot_of_pages(path: Path) -> Loaded {
+// The same, even if the journal or a wear count is damaged.
+pub fn unmounted_snapshot(path: Path) -> Loaded {
   file = io.open(path)
   file.lock(shared: true)
   load(file)
@@ -103,7 +104,7 @@ fn load(file: io.File) -> Loaded {
   var slots = cells.chunks(cell_size).map(decode_cell)
   has_bad_wear = slots.any(slot => slot.wear > endurance)
   for edit slot in slots { slot.wear = min(slot.wear, endurance) }
-  Loaded { engine: Store.mount(layout, Chip.new(endurance, slots)), has_bad_wear }
+  Loaded { layout, chip: Chip.new(endurance, slots), has_bad_wear }
 }
 
 fn encode_label(layout: Layout, endurance: Endurance) -> List<u8> {

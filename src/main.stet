@@ -12,7 +12,7 @@ import ./record { Page }
 import ./recovery { JournalLost }
 import ./report
 import ./station { Kinds, Station }
-import ./store { DamagedPage, Refusal, WornOut }
+import ./store { DamagedPage, Refusal, Salvage, WornOut }
 
 // Keeps pages on a simulated memory chip, and spreads their wear by circling them past a gap.
 type Command =
@@ -104,19 +104,20 @@ fn recover(path: Path, power: Power) -> u8 {
   0
 }
 
-// A damaged page or wear count doesn't hide the other pages: they're printed, and then the command
-// fails.
+// A damaged page, a damaged wear count or a lost commit doesn't hide the other pages: they're
+// printed, and then the command fails.
 fn read(path: Path, wanted: [Size]) -> u8 {
-  Loaded { engine, has_bad_wear } = image.snapshot_of_pages(path)
-  numbers = if wanted.is_empty() {
-    List.filled_by(engine.layout().pages, n => Size(n))
-  } else {
-    copy wanted
-  }
+  Loaded { layout, chip, has_bad_wear } = image.unmounted_snapshot(path)
+  pages = Salvage.new(layout, chip)
+  numbers = if wanted.is_empty() { List.filled_by(layout.pages, n => Size(n)) } else { copy wanted }
 
   var output = "", exit_code: u8 = 0
+  if pages.has_lost_commit {
+    exit_code = complain(:damaged, "the last commit is lost, since only part of it is left")
+  }
+
   for number in numbers {
-    contents = engine.read(number) catch DamagedPage(damage) {
+    contents = pages.read(number) catch DamagedPage(damage) {
       exit_code = complain(:damaged, "{damage}")
       continue
     }

@@ -355,19 +355,39 @@ test "after any cut, one damaged slot hides only its page and those of the unfin
   })
 }
 
-test "a chip that could only show half a commit is refused, and left alone" with scenarios {
+test "a chip that could only show half a commit can only be read, and is left alone"
+    with scenarios {
   with_chip(() => {
     expect run_command("write chip 0=aa 1=bb --cut-after 129") == failure(3, "the power was cut")
     var bytes = read_file_bytes("chip") else panic("it was just made")
     bytes[32 + 4 * 47 + 20] ^= 1  // Slot 4 has the entry of page 1.
     write_file("chip", bytes)
 
-    for command in ["read chip", "recover chip", "write chip 2=01", "report chip"] {
-      expect run_command(command)
-        == failure(5, "the journal is too damaged to say where the pages are")
+    expect run_command("read chip 1")
+      == CommandResult { exit_code: 5, stdout: "1=0000000000000000\n", stderr: lost_commit }
+    expect run_command("read chip 3") == CommandResult {
+      exit_code: 2,
+      stderr: lost_commit + "gapring: there's no page 3: the last is 2\n",
+    }
+
+    refusal = failure(5, "the journal is too damaged to say where the pages are")
+    expect run_command("write chip 2=01") == refusal
+    for command in ["recover", "report", "station --kinds 2", "forecast --kinds 2"] {
+      expect run_command("{command} chip") == refusal
     }
 
     expect read_file_bytes("chip") == bytes
+
+    // Damage to the whole cell takes its wear count too.
+    bytes[32 + 4 * 47] ^= 1
+    write_file("chip", bytes)
+    expect run_command("read chip 1") == CommandResult {
+      exit_code: 5,
+      stdout: "1=0000000000000000\n",
+      stderr: lost_commit + "gapring: the file has a wear count that's damaged\n",
+    }
+
+    expect run_command("recover chip") == refusal
   })
 }
 

@@ -40,6 +40,29 @@ pub fn recover(layout: Layout, chip: Chip) -> State {
   state
 }
 
+// For a chip that `recover` refuses: the counters that its last commit started from, if that commit
+// is all that's lost. One of its entries has to be left to say so, since pages alone can't tell one
+// commit from several.
+pub fn before_last_commit(layout: Layout, chip: Chip) -> Counters {
+  require chip.slots.size == layout.slot_count()
+  claim never panics
+  claim terminates
+  claim if succeeds { result.layout == layout }
+  claim if succeeds { is_one_commit_behind(records_on(layout, chip), result) }
+
+  records = chip.slots.map(slot => record.decode(layout, slot.bytes))
+  before = newest_counters(records) else fail JournalLost {}
+  newest_version = records.filter_map(version_in).max() else fail JournalLost {}
+  is_last = records.any(found => {
+    found is :entry(entry)
+      and entry.before == before
+      and before.writes + entry.size == newest_version
+  })
+
+  if not is_last { fail JournalLost {} }
+  before
+}
+
 fn with_lost_moves(records: [Record], take state: State) -> State {
   proved require all_fit(records, state.counters.layout)
   claim never panics
@@ -178,6 +201,10 @@ fn counters_in(found: Record) -> Counters? {
     :moved(counters) => counters
     :blank | :page(_, _) => none
   }
+}
+
+fn version_in(found: Record) -> Size? {
+  if found is :page(_, version) { version } else { none }
 }
 
 // The commit that started from these counters, unless any of its entries is missing.

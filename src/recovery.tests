@@ -1,7 +1,7 @@
 import ./chip { PowerCut }
 import ./helpers { Change, Shape, applied, commit, contents, new_store, page, restarted }
 import ./record { Entry }
-import ./store { DamagedPage, Store, WornOut }
+import ./store { DamagedPage, Salvage, Store, WornOut }
 
 // Tries a commit that has power for only so many bytes, and restarts. Returns whether it finished.
 fn commit_until_cut(edit engine: Store, pages: [Page], bytes: Size) -> Bool {
@@ -175,10 +175,14 @@ test "a commit whose own slot was worn out by a cut is still read from the journ
   expect contents(engine) == [[0, 0], [5, 5]]
 }
 
-fn with_damage(engine: Store, slot: Size) -> Store {
+fn damaged_chip(engine: Store, damaged: [Size]) -> Chip {
   var slots = copy engine.chip.slots
-  slots[slot].bytes[12] ^= 1
-  Store.mount(engine.layout(), Chip.new(engine.chip.endurance, slots))
+  for slot in damaged { slots[slot].bytes[12] ^= 1 }
+  Chip.new(engine.chip.endurance, slots)
+}
+
+fn with_damage(engine: Store, slot: Size) -> Store {
+  Store.mount(engine.layout(), damaged_chip(engine, [slot]))
 }
 
 fn readable(engine: Store) -> List<List<u8>?> {
@@ -245,11 +249,27 @@ fn expect_no_further_loss(damaged: Store, truth: [List<u8>]) {
   }
 }
 
+// A page is lost just if the latest commit has torn its own slot or written it.
+fn expect_salvage(engine: Store, slot: Size, earlier: [List<u8>]) {
+  layout = engine.layout()
+  salvage = Salvage.new(layout, damaged_chip(engine, [slot]))
+  expect salvage.has_lost_commit
+  for number in 0..layout.pages {
+    held = record.decode(layout, engine.chip.slots[engine.counters.page_slot(number)].bytes)
+    if held is :page(_, version) and version != engine.counters.writes {
+      expect salvage.read(number) == earlier[number]
+    } else {
+      expect salvage.read(number) fails DamagedPage { .. }
+    }
+  }
+}
+
 // The journal has the only copy of one of the commit's pages, and that's damaged. So the commit is
-// undone, unless some of it has reached its own slots.
+// undone. If some of it has reached its own slots, the chip can only be salvaged.
 fn expect_no_half_commit(engine: Store, slot: Size, entry: Entry, earlier: [List<u8>]) {
   if engine.stranded.size < entry.size {
     expect with_damage(engine, slot) fails JournalLost {}
+    expect_salvage(engine, slot, earlier)
     return
   }
 

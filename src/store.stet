@@ -4,7 +4,7 @@ import ./counters { Counters }
 import ./layout { Layout }
 import ./plan { Plan, Source }
 import ./record { Page, Record }
-import ./recovery { State }
+import ./recovery { JournalLost, State }
 import ./steps { is_at, is_changed, have_landed }
 import ./soundness { contents_of, is_sound, keeps, records_on }
 
@@ -168,9 +168,61 @@ pub fn Store.read(self, number: Size) -> List<u8> {
 
   check_exists(@layout(), number)
   if @stranded.first_where(page => page.number == number) is some(page) { return page.contents }
-  :page(page, _) = page_record(@layout(), @chip, @counters.page_slot(number), number)
+  :page(page, version) = page_record(@layout(), @chip, @counters.page_slot(number), number)
     else fail DamagedPage { page: number }
+
+  // A commit that a Salvage takes as undone has written over it.
+  if version > @counters.writes { fail DamagedPage { page: number } }
   page.contents
+}
+
+// What can be read of a chip, even if only part of its last commit is left. That commit is then
+// taken as undone. The engine is kept private, since its next commit would adopt the pages that the
+// lost one wrote.
+pub type Salvage { engine: Store, pub readonly has_lost_commit: Bool }
+  claim not @engine.is_interrupted
+  claim if @has_lost_commit { @engine.stranded.is_empty() }
+
+pub fn Salvage.new(layout: Layout, take chip: Chip) -> Salvage {
+  require chip.slots.size == layout.slot_count()
+  claim never panics
+  claim terminates
+  claim if Store.mount(layout, chip) succeeds {
+    succeeds and not result.has_lost_commit and result.engine == Store.mount(layout, chip)
+  } else if succeeds {
+    result.has_lost_commit
+      and result.engine.chip == chip
+      and result.engine.counters == recovery.before_last_commit(layout, chip)
+  }
+
+  var has_lost_commit = false
+  state = recovery.recover(layout, chip) catch JournalLost(_) {
+    has_lost_commit = true
+    State { counters: recovery.before_last_commit(layout, chip), stranded: [] }
+  }
+
+  engine = Store { chip, counters: state.counters, stranded: state.stranded, is_interrupted: false }
+  Salvage { engine, has_lost_commit }
+}
+
+pub fn Salvage.read(self, number: Size) -> List<u8> {
+  spec counters = @engine.counters
+  claim if @engine.is_sound() and number < counters.layout.pages {
+    succeeds and result == @engine.contents()[number]
+  }
+
+  // After a lost commit, a page is read just when its own slot has it from before that commit.
+  claim if @has_lost_commit and number < counters.layout.pages {
+    if soundness.held(@engine.records(), counters.page_slot(number)) is :page(page, version)
+        and page.number == number
+        and version <= counters.writes {
+      succeeds and result == page.contents
+    } else {
+      fails DamagedPage
+    }
+  }
+
+  @engine.read(number)
 }
 
 // The slots with the latest commit's entries and pages, and the note of the latest move since then.

@@ -6,6 +6,15 @@ spec fn has_no_page_ahead(records: [Record], counters: Counters) -> Bool {
   }
 }
 
+// Whether a commit started from these counters, and no slot has a page of a later one.
+spec fn is_one_commit_behind(records: [Record], before: Counters) -> Bool {
+  any found in records {
+    found is :entry(entry) and entry.before == before and every other in records {
+      not (other is :page(_, version) and version > before.writes + entry.size)
+    }
+  }
+}
+
 spec fn is_whole(records: [Record], before: Counters) -> Bool {
   start = before.sequence()
   held(records, before.journal_slot(start)) is :entry(first)

@@ -391,6 +391,30 @@ test "a chip that could only show half a commit can only be read, and is left al
   })
 }
 
+// The abandoned commit's entry for page 1 is in slot 13, and the gap takes that slot before the
+// journal can write over it. Then all that the journal has of the next two commits is damaged.
+test "an abandoned commit's entry isn't shown as part of later commits" with scenarios {
+  scenarios.run(main, autostart: false, () => {
+    _ = printed("format chip --pages 4 --page-size 1 --journal 14 --gap-every 1")
+    for _ in 0..4 { _ = printed("write chip 3=01") }
+    expect run_command("write chip 0=aa 1=00 2=aa --cut-after 72").exit_code == 3
+    _ = printed("write chip 0=bb")
+    expect run_command("write chip 0=cc 1=cc --cut-after 144").exit_code == 3
+    var bytes = read_file_bytes("chip") else panic("it was just made")
+    for slot in [12, 14, 15, 16] { bytes[32 + slot * 40 + 16] ^= 1 }
+    write_file("chip", bytes)
+
+    expect run_command("read chip") == CommandResult {
+      exit_code: 5,
+      stdout: "2=00\n3=01\n",
+      stderr: lost_commit + "gapring: page 0 is damaged\ngapring: page 1 is damaged\n",
+    }
+
+    expect run_command("recover chip")
+      == failure(5, "the journal is too damaged to say where the pages are")
+  })
+}
+
 test "the station doesn't count on from a damaged page" with scenarios {
   with_chip(() => {
     var bytes = read_file_bytes("chip") else panic("it was just made")

@@ -359,6 +359,90 @@ test "damage to any stretch of the journal never brings back an old page" (
   }
 }
 
+// `moments` is what the pages were at first, and after each commit that has happened.
+data History { engine: Store, moments: List<List<List<u8>>> }
+
+fn History.new(layout: Layout) -> History {
+  engine = new_store(layout)
+  History { moments: [contents(engine)], engine }
+}
+
+// Commits `size` pages, with contents that no earlier commit had, on a disk that fails in the nth
+// batch.
+fn History.attempt(edit self, first: Int, size: Int, nth: Int = 99, fates: [Fate] = []) {
+  layout = @engine.layout()
+  writes_before = @engine.counters.writes
+  value: List<u8> = [u8(@moments.size), u8(nth)]
+  pages = List.filled_by(size, index => page((first + index) % layout.pages, value))
+  commit_on_failing_disk(edit @engine, pages, nth, fates)
+  if @engine.counters.writes != writes_before {
+    @moments.push(applied(@moments[@moments.size - 1], pages))
+  }
+}
+
+// Pages that are all from one moment have the whole of each commit, or none of it.
+fn History.expect_one_moment(self, damaged: [Size]) {
+  salvage = Salvage.new(@engine.layout(), damaged_chip(@engine, damaged)) catch JournalLost(_) {
+    expect damaged.size > 1
+    return
+  }
+
+  var possible = copy @moments
+  for number in 0..@engine.layout().pages {
+    found = salvage.read(number) catch DamagedPage(_) { continue }
+    possible.retain(pages => pages[number] == found)
+  }
+
+  expect not possible.is_empty()
+}
+
+fn History.damage_each_stretch(self) {
+  counters = @engine.counters
+  var damaged = List<Size>()
+  for sequence in reverse max(
+    counters.sequence() - counters.layout.journal,
+    0,
+  )..counters.sequence() {
+    damaged.push(counters.journal_slot(sequence))
+    @expect_one_moment(damaged)
+  }
+}
+
+test "no damage mixes a commit's new pages with its old ones" (
+  shape: Shape,
+  tries: List<(Change, u8, [Fate; 3], u32)>,
+) {
+  set_time_limit(120s)
+  layout = shape.layout()
+  var history = History.new(layout)
+  all_slots = List.filled_by(layout.slot_count(), slot => Size(slot))
+  for (change, nth, fates, mask) in tries.first_items(30) {
+    history.attempt(Int(change.first), change.pages(layout).size, Int(nth) % 8, fates)
+    history.damage_each_stretch()
+    history.expect_one_moment(all_slots.filter(slot => ((mask >> slot) & 1) == 1))
+  }
+}
+
+// Generated runs seldom leave an abandoned entry just where the gap is about to pass.
+test "nor does any stretch of damage after an abandoned commit, wherever the gap is" {
+  set_time_limit(120s)
+  layout = Shape { pages: 4, journal: 13, gap_every: each(1, 2) }.layout()
+  var start = History.new(layout)
+  (abandoned_size, fates) = (each(2, 3), each([Fate.kept, :kept, :lost], [:lost, :kept, :kept]))
+  while start.engine.counters.moves <= layout.slot_count() {
+    var abandoned = copy start
+    abandoned.attempt(0, abandoned_size, 0, fates)
+    for (first, size) in [(0, 1), (0, 2), (3, 2)] {
+      var history = copy abandoned
+      history.attempt(0, 1)
+      history.attempt(first, size)
+      history.damage_each_stretch()
+    }
+
+    start.attempt(3, 1)
+  }
+}
+
 test "a damaged page stays damaged as it moves, until it's written again" {
   var engine = with_damage(new_store(Shape { pages: 2, journal: 4, gap_every: 1 }.layout()), 1)
   for _ in 0..50 {

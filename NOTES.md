@@ -47,7 +47,8 @@
   were given the contents that they had, or the journal still has their old ones. It exits with 5, or
   with 2 if it's asked for a page that the chip doesn't have. Every other command refuses the chip.
 - Two or more damaged slots may get the chip refused. If they take both a commit's entries and all its
-  pages, it may be undone without warning, even though it was reported as done.
+  pages, it may be undone without warning, even though it was reported as done. And where `read` says
+  that the last commit is lost, that one may have been reported as done, and others may be lost with it.
 - With a wear count that's above the endurance, `read` prints the pages and exits with 5, and the other
   commands refuse the chip. All of them refuse a damaged label.
 - After the real disk reports an error, `read` may show a commit that a power loss would still undo.

@@ -98,7 +98,8 @@ covers the calls that return: that a commit never panics is only tested.
 - **Damage.** One damaged slot costs at most the page in it and those of an unfinished commit.
   The tests cut each commit before and inside each slot write, through two laps of the gap on four
   small chips and in generated runs. They damage each slot in turn, and then cut the next commit too.
-  Others damage each byte of a small file's cells, and each stretch of the journal's latest records.
+  Others damage each byte of a small file's cells. That `read` never mixes a commit's new pages with its
+  old ones is tested with damage to each stretch of the journal's latest records, and to any set of slots.
 - **The real disk.** That each batch is saved before the next begins, and each cell in its place in the
   file. That the file survives kills, power losses, runs of failed syncs, a disk that keeps only some
   of a batch's slots, and runs that overlap. There, torn slots and the entries of abandoned commits

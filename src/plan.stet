@@ -4,7 +4,6 @@
 // of its entries are whole. A move copies the neighbor into the gap, and then notes the new
 // counters in the journal. It has happened once that note is whole, and until then the neighbor is
 // untouched.
-import crc
 import ./counters { Counters }
 import ./record { Entry, Page, Record }
 import ./recovery { State }
@@ -179,18 +178,11 @@ fn journal_writes(before: Counters, pages: [Page]) -> List<Write> {
   claim pages.is_empty() or are_entry_writes(result, before, pages)
   claim every write in result { is_safe_to_tear(before, write.slot) }
 
-  digest = digest_of(pages)
+  digest = record.digest_of(pages)
   List.filled_by(pages.size, index => Write {
     slot: before.journal_slot(before.sequence() + index),
     source: :record(:entry(Entry { before, size: pages.size, digest, page: pages[index] })),
   })
-}
-
-// Tells a commit's entries from those that an abandoned one left in the same positions.
-fn digest_of(pages: [Page]) -> u32 {
-  var bytes = List<u8>()
-  for page in pages { record.put_page(edit bytes, page) }
-  crc.crc32c(0, bytes)
 }
 
 fn home_writes(counters: Counters, pages: [Page]) -> List<Write> {

@@ -7,6 +7,7 @@
 //     3 moved  counters (20)
 //
 // The counters are start (2), gap (2), writes (8) and moves (8).
+import crc
 import cursor { Cursor }
 import ./counters { Counters }
 import ./frame
@@ -112,7 +113,14 @@ fn put_record(edit body: List<u8>, record: Record) {
   }
 }
 
-pub fn put_page(edit body: List<u8>, page: Page) {
+// Tells a commit's entries from those that an abandoned one left in the same positions.
+pub fn digest_of(pages: [Page]) -> u32 {
+  var bytes = List<u8>()
+  for page in pages { put_page(edit bytes, page) }
+  crc.crc32c(0, bytes)
+}
+
+fn put_page(edit body: List<u8>, page: Page) {
   claim body == old body + page_bytes(page)
 
   body.put_be16(u16(page.number))

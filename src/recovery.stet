@@ -2,7 +2,7 @@
 import ./chip { Chip }
 import ./counters { Counters }
 import ./layout { Layout }
-import ./record { Page, Record }
+import ./record { Entry, Page, Record }
 import ./soundness { all_fit, held, is_same_commit, keeps, records_on }
 
 part proofs/recovery
@@ -102,22 +102,59 @@ fn with_lost_commit(records: [Record], take state: State) -> State {
     and ahead.all(version => version == ahead[0])
   if not is_next_commit { fail JournalLost {} }
 
-  found = committed(records, counters, size, surviving_pages(records, counters, size))
+  entries = surviving_entries(records, counters, size)
+  found = committed(records, counters, size, entries.filter_map(entry => entry?.page))
   if ahead.size + found.stranded.size != size { fail JournalLost {} }
+
+  // An abandoned commit's entry may be left in a slot that the gap has passed, so one that fills in
+  // for a page has to be shown to belong.
+  if not found.stranded.is_empty() and not has_its_digest(records, counters, entries) {
+    fail JournalLost {}
+  }
+
   found
 }
 
-fn surviving_pages(records: [Record], before: Counters, size: Size) -> List<Page> {
+// A commit's entries in order, with none for each that's lost.
+fn surviving_entries(records: [Record], before: Counters, size: Size) -> List<Entry?> {
   proved require all_fit(records, before.layout) and size <= before.layout.largest_commit()
-  claim every page in result { page.fits(before.layout) }
+  claim result.size == size and all_entries_fit(result, before.layout)
 
-  var pages = List<Page>()
-  for index in 0..size {
-    :entry(entry) = records[before.journal_slot(before.sequence() + index)] else continue
-    if entry.before == before and entry.size == size { pages.push(entry.page) }
+  List.filled_by(size, index => {
+    :entry(entry) = records[before.journal_slot(before.sequence() + index)] else return none
+    if entry.before == before and entry.size == size { entry } else { none }
+  })
+}
+
+// Whether these entries, and the pages that stand in for the lost ones, add up to the commit that
+// the entries name. Only the journal had a commit's order, so if several entries are lost, their
+// pages are taken in the order of their numbers.
+fn has_its_digest(records: [Record], before: Counters, entries: [Entry?]) -> Bool {
+  proved require all_fit(records, before.layout)
+    and all_entries_fit(entries, before.layout)
+    and entries.size <= before.layout.largest_commit()
+  claim never panics
+  claim terminates
+
+  entered = Set.of(entries.filter_map(entry => entry?.page.number))
+  var stand_ins = List<Page>()
+  for number in reverse 0..before.layout.pages {
+    invariant every page in stand_ins { page.fits(before.layout) }
+
+    :page(page, version) = records[before.page_slot(number)] else continue
+    if version > before.writes and not entered.has(number) { stand_ins.push(page) }
   }
 
-  pages
+  var pages = List<Page>()
+  for entry in entries {
+    invariant every page in stand_ins { page.fits(before.layout) }
+    invariant every page in pages { page.fits(before.layout) }
+
+    pages.push(entry?.page else stand_ins.pop() else return false)
+  }
+
+  digest = record.digest_of(pages)
+  entries.all(entry => entry is none or entry?.digest == digest)
 }
 
 fn versions_ahead(records: [Record], counters: Counters) -> List<Size> {

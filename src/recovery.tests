@@ -480,6 +480,19 @@ test "a commit is pieced together from its pages and the entries that are left" 
   expect_recovery(damaged)
 }
 
+test "with two entries lost, it's pieced together only if their pages were in order" {
+  layout = Shape { pages: 3, journal: 12, gap_every: 4 }.layout()
+  var engine = new_store(layout)
+  first = each(0, 1)
+  pages = [page(first, [1, 1]), page(1 - first, [1, 1]), page(2, [2, 2])]
+  _ = commit_until_cut(edit engine, pages, 5 * record.slot_size(layout))
+
+  // Pages 0 and 1 are in their own slots, and slots 3 and 4 have their entries.
+  salvage = Salvage.new(layout, damaged_chip(engine, [3, 4]))
+  expect salvage.has_lost_commit == (first == 1)
+  expect salvage.read(2) == if first == 0 { [2, 2] } else { [0, 0] }
+}
+
 test "an entry of an earlier commit can't fill in for a lost one" {
   layout = Shape { pages: 2, journal: 8, gap_every: 4 }.layout()
   var engine = new_store(layout)

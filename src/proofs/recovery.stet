@@ -15,6 +15,12 @@ spec fn is_one_commit_behind(records: [Record], before: Counters) -> Bool {
   }
 }
 
+spec fn all_entries_fit(entries: [Entry?], layout: Layout) -> Bool {
+  every found in entries {
+    if found is some(entry) { entry.page.fits(layout) }
+  }
+}
+
 spec fn is_whole(records: [Record], before: Counters) -> Bool {
   start = before.sequence()
   held(records, before.journal_slot(start)) is :entry(first)

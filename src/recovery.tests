@@ -518,6 +518,10 @@ test "pages of two commits aren't taken for one, when the journal has lost both"
   var slots = copy engine.chip.slots
   for slot in 3..6 { slots[slot].bytes[12] ^= 1 }
   expect Store.mount(layout, Chip.new(9, slots)) fails JournalLost {}
+
+  // Undoing the last commit wouldn't be enough, even with an entry of the first one left.
+  expect Salvage.new(layout, Chip.new(9, slots)) fails JournalLost {}
+  expect Salvage.new(layout, damaged_chip(engine, [4, 5])) fails JournalLost {}
 }
 
 test "a slot that holds another page isn't read as this one" {

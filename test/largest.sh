@@ -1,7 +1,7 @@
 #!/bin/sh
-# Takes the largest chip, a file of 200 MB, through its largest commit and a power cut.
+# Takes the largest chip, a file of 200 MB, through its largest commit, a power cut and damage.
 set -eu
-trap 'rm -f chip' EXIT
+trap 'rm -f chip pages' EXIT
 
 expect() {
   [ "$1" = "$2" ] || { echo "expected '$2', but got '$1'"; exit 1; }
@@ -21,3 +21,15 @@ expect "$("$PROGRAM" report chip | sed -n 2p)" "start 0, gap 45056, after 4,096 
 expect "$("$PROGRAM" read chip | grep -c =ff00)" 4096
 expect "$("$PROGRAM" station chip --faults 10 | tail -n 1)" "total: 10"
 expect "$("$PROGRAM" forecast chip --faults 1000 | sed -n 1p)" "nothing wears out in 1,000 more faults"
+
+# Cut another such commit with half of its pages in their own slots, and damage the entry of one of
+# the rest. The journal starts at slot 32,768, and has taken 8,232 records before this commit.
+code=0
+"$PROGRAM" write chip $(seq -f %.0f=ee 28672 32767) --cut-after $((6144 * 4131)) 2> err || code=$?
+expect "$code" 3
+printf X | dd of=chip bs=1 seek=$((32 + (32768 + 8232 + 3000) * 4135 + 100)) conv=notrunc 2> err
+code=0
+"$PROGRAM" read chip > pages 2> err || code=$?
+expect "$code" 5
+expect "$(head -n 1 err)" "gapring: the last commit is lost, since only part of it is left"
+expect "$(grep -c 'is damaged' err) $(grep -c =ff00 pages) $(grep -c = pages)" "2048 2048 30720"

@@ -1,20 +1,7 @@
 # Notes
 
 ## Open questions about the spec
-- **Which writes count toward a gap move?** I count the pages that the user commits, and not the
-  engine's own journal entries and copies. A commit's pages count all at once, so the moves that
-  they earn come straight after it.
-- **What does a worn-out spot do?** I let it keep its contents and take no more writes. There are no
-  spare slots, since finding one would need a mapping table.
-- **What does a cut do to the byte that's being written?** I take each byte to be written whole or
-  not at all, and a slot's bytes to be written in order.
-- **Should attempts that are cut wander too?** They go back to the same journal slot, so a station whose
-  power fails at every start wears that slot out, and then no commit is taken. Skipping a torn slot
-  would need a third counter in the records.
-- **How much damage should a chip survive?** I allow for one slot, as set out below. Closing the gaps
-  there would need a second copy of each journal entry.
-- **Should the file's wear counts have a checksum?** They have none, so a damaged count is believed
-  unless it's above the endurance. Adding one would change the file's format.
+None.
 
 ## Rules that must always hold
 1. After a power cut at any byte, every page is in exactly one slot, and no two pages share one.
@@ -32,6 +19,13 @@
 10. `read` never prints new contents for one page of a commit and old contents for another.
 
 ## Other rules that a user would notice
+- Only the user's pages count toward a move, and not the engine's own journal entries and copies. A
+  commit's pages count all at once, so the moves that they earn come straight after it.
+- A worn slot keeps its contents and takes no writes. There are no spare slots.
+- A byte is written whole or not at all, and a slot's bytes land in order.
+- Attempts that are cut go back to the same journal slot.
+- A chip is meant to survive one damaged slot, and journal entries get no second copy.
+- Wear counts have no checksum, so a damaged one is believed unless it's above the endurance.
 - A commit that ends in a cut or a disk error may still have happened. `read` says which.
 - A commit is refused whole if any slot that it or its moves would write is too worn. Commits to
   other pages go on until the gap or the journal needs that slot. But if a cut leaves a page or a move

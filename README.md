@@ -28,6 +28,20 @@ entry leave only part of the last commit, it says that the commit is lost, print
 slot still has what it held before, and exits with 5. Every other command refuses that chip, so write
 the pages to a new one.
 
+## What it doesn't protect you from
+
+- **Cuts that come again and again.** Attempts that are cut go back to the same journal slot. So a
+  station whose power fails at every start wears that slot out, and the chip then takes no more commits,
+  however fresh its other slots are. 200 such cuts end a chip of endurance 200. It can still be read.
+- **More than one damaged slot.** A chip is meant to survive one, and journal entries have no second
+  copy. One damaged entry can cost a commit that was cut, along with the old contents of the pages that
+  it had begun to replace, and can leave a chip that only `read` accepts. Two damaged slots can get the
+  whole chip refused, or undo a finished commit, so that `read` prints the old page and exits with 0.
+- **A damaged wear count.** The counts have no checksum, so a wrong one is believed, and the report and
+  the forecast go by it. One that's too high retires its slot early, which can stop all commits, and one
+  that's too low lets the slot be written more often than it tolerates. If it's above the endurance, only
+  `read` accepts the chip.
+
 ## How it works
 
 - **Two counters locate any page.** With N places in N + 1 slots, place p is in slot

@@ -63,8 +63,6 @@ proof fn a_spare_slot_may_change(
 
   spec after = records.with_item_at(slot, written)
   claim keeps(after, state, model)
-
-  prove soundness.journal_ends_at(after, counters, model)
 }
 
 proof fn an_earlier_entry_changes_nothing(

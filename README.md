@@ -91,8 +91,9 @@ covers the calls that return: that a commit never panics is only tested.
 - A slot write that's cut between any two bytes is never taken for a whole one, whatever the data.
 - Records, the file's label and its cells decode to what was encoded.
 - Mounting a chip never panics or hangs, whatever bytes its slots hold.
-- A chip that mounts is read as it is, with no commit called lost. Once a commit is lost, a page is read
-  just when its own slot has it whole from before that commit. Printing them is only tested.
+- No commit is called lost on a chip that mounts. Once one is taken as undone, a page is read just when
+  its own slot has it whole from before that commit. That half a commit is always undone, and not refused,
+  is only tested.
 - The simulated chip counts each write against the slot that took it, and no other.
 - The pace that's worked out for a new chip is the default given above. That `format` uses it, and
   when it warns, are only tested.

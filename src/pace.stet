@@ -11,9 +11,10 @@ fn round_wear(pages: PageCount, journal: JournalSize, gap_every: Interval) -> Si
 
 // The slowest pace at which a round takes at most half of a slot's life, or else the fastest.
 pub fn default_for(pages: PageCount, journal: JournalSize, endurance: Endurance) -> Interval {
+  spec slots = pages + journal + 1
   claim result <= 16
-  claim result == 1 or 2 * round_wear(pages, journal, result) <= endurance
-  claim every slower in result + 1..=16 { 2 * round_wear(pages, journal, slower) > endurance }
+  claim result == 1 or 2 * slots * (result + 1) <= endurance / 2
+  claim every slower in result + 1..=16 { 2 * slots * (slower + 1) > endurance / 2 }
 
   for gap_every in reverse 2..=slowest_default {
     if 2 * round_wear(pages, journal, gap_every) <= endurance { return gap_every }

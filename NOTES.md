@@ -1,7 +1,9 @@
 # Notes
 
 ## Open questions about the spec
-None.
+1. Should `forecast --log --mark` leave out a last line with no ending, as `play --mark` does? The ticket
+   says that it plays the whole log, so it checks and plays that line too.
+2. Is a `#` after spaces or tabs a comment? The ticket says "beginning with `#`", so such a line is wrong.
 
 ## Rules that must always hold
 1. After a power cut at any byte, every page is in exactly one slot, and no two pages share one.
@@ -17,6 +19,10 @@ None.
 9. With one damaged slot, cut or no cut, `read` prints every page but the one in that slot and those of
    an unfinished commit.
 10. `read` never prints new contents for one page of a commit and old contents for another.
+11. With `--mark`, each commit of a log is made exactly once and in order, however often `play` is cut,
+    killed, repeated or run twice at once.
+12. No addition that was reported as done is lost, even when runs overlap.
+13. `forecast --log` gives exactly how many commits the chip would really take.
 
 ## Other rules that a user would notice
 - Only the user's pages count toward a move, and not the engine's own journal entries and copies. A
@@ -46,8 +52,19 @@ None.
 - With a wear count that's above the endurance, `read` prints the pages and exits with 5, and the other
   commands refuse the chip. All of them refuse a damaged label.
 - After the real disk reports an error, `read` may show a commit that a power loss would still undo.
-  The next `write`, `recover` or `station` first saves the latest cells again, which isn't wear.
-- `format` never replaces a file. Runs on one chip take turns, and `station` holds it until it ends.
+  The next `write`, `play`, `recover` or `station` first saves the latest cells again, which isn't wear.
+- `format` never replaces a file. Runs on one chip take turns, and `station` or `play` holds it
+  until it ends. `play` reads its log once its turn has come.
 - `station` keeps the faults that it committed before a cut or wear stopped it, but doesn't print them.
+- A commit that's wrong whatever the pages hold exits with 2, even if it also adds to a damaged page.
+  Otherwise, the first addition that fails decides the exit code. Adding 0 still writes the page.
+- A line is checked by itself, so an overflow that earlier lines make certain only stops the run when
+  its turn comes. Lines that the mark skips are checked too, and the first wrong line is the one named.
+- A comment may hold any bytes. A CR only counts as part of a line's ending, just before its LF.
+- For the mark, two commits are the same if they have the same changes in the same order. The case of
+  hex digits, zeros before a number and zeros at the end of a page's contents may differ.
+- The rest of the mark's page is zeros, and a page with anything else there isn't a mark.
+- With `--mark`, `play` says "unfinished line" of any bytes after the last LF, even a comment.
+- A cut or wear that stops `play` as it finishes an earlier run's commit names the line that's next.
 - The upper limits on pages, the journal and endurance come from the widths of the fields on the chip.
   A page holds at most 4,096 bytes, since a whole chip is read into memory.

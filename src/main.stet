@@ -3,12 +3,12 @@ import cli
 import codec
 import io
 import system
+import ./change { BadChange }
 import ./chip { Endurance, PowerCut }
 import ./forecast { forecast }
 import ./image { BadImage, Image, Loaded }
 import ./layout { Interval, JournalSize, Layout, PageCount, PageSize }
 import ./pace
-import ./record { Page }
 import ./recovery { JournalLost }
 import ./report
 import ./station { Kinds, Station }
@@ -17,12 +17,13 @@ import ./store { DamagedPage, Refusal, Salvage, WornOut }
 // Keeps pages on a simulated memory chip, and spreads their wear by circling them past a gap.
 type Command =
   | format(chip: cli.File, Format)  // make a new chip, whose pages are zeros
-  | write(chip: cli.File, changes: Changes, Power)  // commit each PAGE=HEX, all or nothing
+  // commit each PAGE=HEX or PAGE+N, all or nothing
+  | write(chip: cli.File, changes: Changes, Power)
   | read(chip: cli.File, pages: List<Size>)  // print these pages, or all, as PAGE=HEX
-  | recover(chip: cli.File, Power)  // finish what a power cut left undone
-  | report(chip: cli.File)  // show the wear on every slot
-  | station(chip: cli.File, Shift)  // commit random faults to the counters, and print them
-  | forecast(chip: cli.File, Outlook)  // run the station on a copy until it wears out
+  | recover(chip: cli.File, Power)           // finish what a power cut left undone
+  | report(chip: cli.File)                   // show the wear on every slot
+  | station(chip: cli.File, Shift)           // commit random faults to the counters, and print them
+  | forecast(chip: cli.File, Outlook)        // run the station on a copy until it wears out
 
 type Changes = List<Text> where it.size > 0
 
@@ -57,8 +58,6 @@ Command is cli.Cli
 Shift is cli.Cli { cut_after as "--cut-after BYTES" }
 Power is cli.Cli { cut_after as "--cut-after BYTES" }
 
-type BadChange { position: Int }
-
 fn format(path: Path, options: Format) {
   Format { pages, page_size, journal, gap_every, endurance } = options
   fitting = pace.default_for(pages, journal, endurance)
@@ -73,23 +72,12 @@ fn format(path: Path, options: Format) {
   }
 }
 
-fn parse_change(text: Str) -> Page? {
-  (number, digits) = text.cut('=')
-  Page {
-    number: try Size.of(try number.parse_digits(10)),
-    contents: try codec.from_hex(try digits),
-  }
-}
-
-fn write(path: Path, changes: [Text], power: Power) {
-  var pages = List<Page>()
-  for index, change in changes {
-    pages.push(parse_change(change) else fail BadChange { position: index + 1 })
-  }
-
+fn write(path: Path, words: [Text], power: Power) {
+  changes = change.parse_all(words.map(word => word.bytes))
   var chip = Image.open(path)
+  change.check(chip.engine.layout(), changes)
   chip.cut_power_after(power.cut_after)
-  chip.commit(pages)
+  chip.commit(change.pages_for(changes, chip.engine))
 }
 
 // It has no commit of its own to refuse, and the one that it finishes has been made.
@@ -172,7 +160,7 @@ fn main() -> u8 {
   run(command) catch failure {
     match failure {
       io.Error(e) => complain(:file, "{e}")
-      BadChange(e) => complain(:request, "change {e.position} isn't PAGE=HEX, such as 3=00ff")
+      BadChange(e) => complain(:request, "{e}")
       Refusal(e) => complain(:request, "{e}")
       station.Problem(e) => complain(:request, "{e}")
       PowerCut(_) => complain(:power_cut, "the power was cut")

@@ -3,7 +3,7 @@ import server/scenarios {
   CommandResult, check_all_or_nothing, check_concurrent, read_file_bytes, run_command, write_file,
 }
 import ./helpers { Change, Shape, commit, contents, new_store, page, restarted }
-import ./record
+import ./record { Page }
 import ./store { Store }
 
 fn printed(command: Str) -> Text {
@@ -31,6 +31,42 @@ test "pages are written and read" with scenarios {
     expect printed("read chip") == "0=0102030405060708\n1=0000000000000000\n2=c0ffee0000000000\n"
     expect printed("write chip 0=") == ""
     expect printed("read chip 2 0") == "2=c0ffee0000000000\n0=0000000000000000\n"
+  })
+}
+
+test "an addition counts on from the station, and can share a commit" with scenarios {
+  with_chip(() => {
+    _ = printed("station chip --kinds 1 --faults 3")
+    expect printed("write chip 1+255 2=ab") == ""
+    expect printed("read chip") == "0=0000000000000003\n1=0000000000000102\n2=ab00000000000000\n"
+    expect printed("station chip --kinds 1 --faults 1") == "fault 1: 259\ntotal: 4\n"
+  })
+}
+
+// Flips a bit in a slot of the chip that `with_chip` makes.
+fn damage_slot(slot: Int) {
+  var bytes = read_file_bytes("chip") else panic("it was just made")
+  bytes[32 + slot * 47 + 18] ^= 1
+  write_file("chip", bytes)
+}
+
+test "an addition that can't be made writes nothing" with scenarios {
+  with_chip(() => {
+    _ = printed("write chip 1+18446744073709551614")
+    _ = printed("write chip 1+1")
+    damage_slot(0)
+    before = read_file_bytes("chip")
+    expect run_command("write chip 2=01 1+1")
+      == failure(2, "the count in page 1 can't go that high")
+    expect run_command("write chip 2=01 0+1") == failure(5, "page 0 is damaged")
+    expect run_command("write chip 0+1 0=01") == failure(2, "page 0 is given twice")
+    expect run_command("write chip 0+1 3+1") == failure(2, "there's no page 3: the last is 2")
+    expect read_file_bytes("chip") == before
+
+    _ = printed("format narrow --page-size 7")
+    expect run_command("write narrow 0=01 1+1")
+      == failure(2, "page 1 is too small for a count, which takes 8 bytes")
+    expect printed("read narrow 0") == "0=00000000000000\n"
   })
 }
 
@@ -125,7 +161,7 @@ test "a wrong request is refused, and leaves the file alone" with scenarios {
     before = read_file_bytes("chip")
     for change in ["1", "1=f", "1=zz", "=00", "x=00", "99999999999999999999=00"] {
       expect run_command("write chip 0=01 {change}")
-        == failure(2, "change 2 isn't PAGE=HEX, such as 3=00ff")
+        == failure(2, "change 2 isn't PAGE=HEX, such as 3=00ff, or PAGE+N, such as 3+1")
     }
 
     expect run_command("write chip 3=00") == failure(2, "there's no page 3: the last is 2")
@@ -477,6 +513,7 @@ table Concurrent | arguments: Str {
   station        | "station chip --kinds 2 --faults 2"
   write          | "write chip 0=01 1=02"
   other_write    | "write chip 1=03 2=04"
+  addition       | "write chip 0+1 1+2"
   read           | "read chip"
   format         | "format other"
 }

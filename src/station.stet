@@ -2,13 +2,12 @@
 // each as a big-endian number in the page's first 8 bytes. A fault adds to both in one commit, so
 // the counts always add up to the total.
 import random
+import ./change { count_size, with_added }
 import ./layout { Layout }
 import ./record { Page }
 import ./store { Store }
 
 pub type Kinds = Int where it >= 1
-
-const count_size = 8
 
 pub type Station { kinds: Kinds, rng: random.Rng }
 
@@ -39,9 +38,7 @@ pub fn Station.next_fault(edit self, engine: Store) -> List<Page> {
 }
 
 fn incremented(engine: Store, number: Size) -> Page {
-  var contents = engine.read(number)
-  count = contents.load_be64(0).checked_add(1) else fail Problem.count_full(number)
-  contents.store_be64(0, count)
+  contents = with_added(engine.read(number), 1) else fail Problem.count_full(number)
   Page { number, contents }
 }
 

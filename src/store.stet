@@ -304,7 +304,7 @@ fn check_exists(layout: Layout, number: Size) {
   if number >= layout.pages { fail Refusal.no_such_page(number, layout.pages) }
 }
 
-fn check_commit(layout: Layout, pages: [Page]) {
+pub fn check_commit(layout: Layout, pages: [Page]) {
   claim succeeds == is_valid(layout, pages)
 
   if pages.size > layout.largest_commit() { fail Refusal.too_many_pages(layout.largest_commit()) }

@@ -42,3 +42,9 @@ expect "$(cat err)" ""
 expect "$("$PROGRAM" forecast big --kinds 1 --faults 500000)" "nothing wears out in 500,000 more faults
 a total at a fixed address would last for 100,000 in all
 wear: least 60, mean 365, most 41,084, of 100,000 tolerated"
+
+# Two scripts that add to one count at the same time lose none of their 400 faults.
+"$PROGRAM" format added --page-size 8
+for _ in 1 2; do (for _ in $(seq 200); do "$PROGRAM" write added 0+1; done) & done
+wait
+expect "$("$PROGRAM" read added 0)" "0=$(printf %016x 400)"

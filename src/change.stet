@@ -1,0 +1,86 @@
+// A commit as the user writes it: PAGE=HEX replaces a page, and PAGE+N adds to its count.
+import codec
+import ./layout { Layout }
+import ./record { Page }
+import ./store { Store }
+
+// A page's count is a big-endian number in its first bytes.
+pub const count_size = 8
+
+pub type Action = set(contents: List<u8>) | add(amount: u64)
+
+pub data Change { page: Size, action: Action }
+
+pub type BadChange = malformed(position: Size) | no_count(page: Size) | overflow(page: Size)
+
+BadChange is Shown {
+  fn text(self) -> LogLine {
+    match self {
+      :malformed(position) =>
+        "change {position} isn't PAGE=HEX, such as 3=00ff, or PAGE+N, such as 3+1"
+      :no_count(page) => "page {page} is too small for a count, which takes 8 bytes"
+      :overflow(page) => "the count in page {page} can't go that high"
+    }
+  }
+}
+
+pub fn parse_all(words: [[u8]]) -> List<Change> {
+  var changes = List<Change>()
+  for index, word in words {
+    changes.push(parse(word) else fail BadChange.malformed(index + 1))
+  }
+
+  changes
+}
+
+fn parse(word: [u8]) -> Change? {
+  at = try word.find_where(byte => byte is '=' | '+')
+  page = try Size.of(try word[..at].parse_digits(10))
+  value = word[at + 1..]
+  if word[at] == '+' { return Change { page, action: :add(try value.to_u64()) } }
+  Change { page, action: :set(try codec.from_hex(value)) }
+}
+
+// Refuses a commit that's wrong whatever the pages hold.
+pub fn check(layout: Layout, changes: [Change]) {
+  store.check_commit(layout, changes.map(as_given))
+  for change in changes {
+    if change.action is :add(_) and layout.page_size < count_size {
+      fail BadChange.no_count(change.page)
+    }
+  }
+}
+
+// What's known of a change's page before the chip is read.
+fn as_given(change: Change) -> Page {
+  match change.action {
+    :set(contents) => Page { number: change.page, contents }
+    :add(_) => Page { number: change.page, contents: [] }
+  }
+}
+
+// The pages to commit for changes that have passed `check`. No other commit may come between this
+// and theirs, or an addition could be lost.
+pub fn pages_for(changes: [Change], engine: Store) -> List<Page> {
+  var pages = List<Page>()
+  for change in changes {
+    contents = match change.action {
+      :set(given) => given
+      :add(amount) =>
+        with_added(engine.read(change.page), amount) else fail BadChange.overflow(change.page)
+    }
+
+    pages.push(Page { number: change.page, contents })
+  }
+
+  pages
+}
+
+// Returns none if the sum doesn't fit.
+pub fn with_added(take contents: List<u8>, amount: u64) -> List<u8>? {
+  require contents.size >= count_size
+
+  count = try contents.load_be64(0).checked_add(amount)
+  contents.store_be64(0, count)
+  contents
+}

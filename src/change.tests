@@ -1,0 +1,29 @@
+import ./helpers { commit, new_store, page }
+
+const small = Layout { pages: 3, page_size: 9, journal: 8, gap_every: 2 }
+
+test parse {
+  "3=00fF"                 => Change { page: 3, action: :set([0, 255]) }
+  "3="                     => Change { page: 3, action: :set([]) }
+  "03+007"                 => Change { page: 3, action: :add(7) }
+  "0+0"                    => Change { page: 0, action: :add(0) }
+  "0+18446744073709551615" => Change { page: 0, action: :add(u64.max_value()) }
+}
+
+test "an amount is only decimal digits, below 2^64" {
+  word = each("0+18446744073709551616", "0+", "+1", "0++1", "0+-1", "0+ff", "0+1=00", "0=00+1")
+  expect parse(word) is none
+}
+
+test "an addition carries through the count, and leaves the other bytes alone" {
+  var engine = new_store(small)
+  commit(edit engine, [page(1, [0, 255, 255, 255, 255, 255, 255, 254, 7])])
+  expect pages_for(parse_all(["1+3", "0=ab"]), engine)
+    == [page(1, [1, 0, 0, 0, 0, 0, 0, 1, 7]), page(0, [0xab])]
+}
+
+test "only an addition needs a page of 8 bytes" {
+  expect check(Layout { ..small, page_size: 8 }, parse_all(["0=01", "1+0"])) succeeds
+  expect check(Layout { ..small, page_size: 7 }, parse_all(["0=01"])) succeeds
+  expect check(Layout { ..small, page_size: 7 }, parse_all(["0=01", "1+0"])) fails :no_count(1)
+}

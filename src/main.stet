@@ -3,16 +3,16 @@ import cli
 import codec
 import io
 import system
-import ./change { BadChange }
-import ./chip { Endurance, PowerCut }
+import ./change
+import ./chip { Endurance }
 import ./forecast { forecast }
 import ./image { BadImage, Image, Loaded }
 import ./layout { Interval, JournalSize, Layout, PageCount, PageSize }
 import ./pace
-import ./recovery { JournalLost }
 import ./report
 import ./station { Kinds, Station }
-import ./store { DamagedPage, Refusal, Salvage, WornOut }
+import ./store { DamagedPage, Salvage, WornOut }
+import ./trouble { Trouble, explained }
 
 // Keeps pages on a simulated memory chip, and spreads their wear by circling them past a gap.
 type Command =
@@ -143,31 +143,11 @@ fn run(command: Command) -> u8 {
   0
 }
 
-table Trouble | exit_code: u8 {
-  file        | 1
-  request     | 2
-  power_cut   | 3
-  worn_out    | 4
-  damaged     | 5
-}
-
 fn complain(trouble: Trouble, message: Str) -> u8 {
   io.report(trouble.exit_code, "gapring: {system.unquoted_line(message)}")
 }
 
 fn main() -> u8 {
   command = cli.read<Command>("gapring") catch e { return cli.report(e) }
-  run(command) catch failure {
-    match failure {
-      io.Error(e) => complain(:file, "{e}")
-      BadChange(e) => complain(:request, "{e}")
-      Refusal(e) => complain(:request, "{e}")
-      station.Problem(e) => complain(:request, "{e}")
-      PowerCut(_) => complain(:power_cut, "the power was cut")
-      WornOut(e) => complain(:worn_out, "{e}")
-      BadImage(e) => complain(:damaged, "{e}")
-      DamagedPage(e) => complain(:damaged, "{e}")
-      JournalLost(e) => complain(:damaged, "{e}")
-    }
-  }
+  explained(() => run(command)) catch complaint { complain(complaint.trouble, complaint.message) }
 }

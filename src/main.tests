@@ -2,6 +2,7 @@
 import server/scenarios {
   CommandResult, check_all_or_nothing, check_concurrent, read_file_bytes, run_command, write_file,
 }
+import ./chip { PowerCut }
 import ./helpers { Change, Shape, commit, contents, new_store, page, restarted }
 import ./record { Page }
 import ./store { Store }

@@ -1,0 +1,39 @@
+// What the user is told of each failure, and the exit code that goes with it.
+import io
+import ./change { BadChange }
+import ./chip { PowerCut }
+import ./image { BadImage }
+import ./recovery { JournalLost }
+import ./station
+import ./store { DamagedPage, Refusal, WornOut }
+
+pub table Trouble | exit_code: u8 {
+  file            | 1
+  request         | 2
+  power_cut       | 3
+  worn_out        | 4
+  damaged         | 5
+}
+
+pub data Complaint { trouble: Trouble, message: Text }
+
+// Turns each of the work's failures into a Complaint.
+pub fn explained<T>(
+  work: fn() -> T fails io.Error | BadChange | Refusal | station.Problem | PowerCut | WornOut | BadImage | DamagedPage | JournalLost,
+) -> T {
+  work() catch failure {
+    (trouble, message) = match failure {
+      io.Error(e) => (Trouble.file, "{e}")
+      BadChange(e) => (Trouble.request, "{e}")
+      Refusal(e) => (Trouble.request, "{e}")
+      station.Problem(e) => (Trouble.request, "{e}")
+      PowerCut(_) => (Trouble.power_cut, "the power was cut")
+      WornOut(e) => (Trouble.worn_out, "{e}")
+      BadImage(e) => (Trouble.damaged, "{e}")
+      DamagedPage(e) => (Trouble.damaged, "{e}")
+      JournalLost(e) => (Trouble.damaged, "{e}")
+    }
+
+    fail Complaint { trouble, message }
+  }
+}

@@ -8,22 +8,24 @@ import ./chip { Endurance }
 import ./forecast { forecast }
 import ./image { BadImage, Image, Loaded }
 import ./layout { Interval, JournalSize, Layout, PageCount, PageSize }
+import ./log { Log }
 import ./pace
 import ./report
 import ./station { Kinds, Station }
 import ./store { DamagedPage, Salvage, WornOut }
-import ./trouble { Trouble, explained }
+import ./trouble { Complaint, Trouble, explained }
 
 // Keeps pages on a simulated memory chip, and spreads their wear by circling them past a gap.
 type Command =
   | format(chip: cli.File, Format)  // make a new chip, whose pages are zeros
   // commit each PAGE=HEX or PAGE+N, all or nothing
   | write(chip: cli.File, changes: Changes, Power)
+  | play(chip: cli.File, log: cli.File, Play)  // commit each line of the log, as write would
   | read(chip: cli.File, pages: List<Size>)  // print these pages, or all, as PAGE=HEX
-  | recover(chip: cli.File, Power)           // finish what a power cut left undone
-  | report(chip: cli.File)                   // show the wear on every slot
-  | station(chip: cli.File, Shift)           // commit random faults to the counters, and print them
-  | forecast(chip: cli.File, Outlook)        // run the station on a copy until it wears out
+  | recover(chip: cli.File, Power)  // finish what a power cut left undone
+  | report(chip: cli.File)  // show the wear on every slot
+  | station(chip: cli.File, Shift)  // commit random faults to the counters, and print them
+  | forecast(chip: cli.File, Outlook)  // run the station on a copy until it wears out
 
 type Changes = List<Text> where it.size > 0
 
@@ -41,6 +43,10 @@ data Power {
   cut_after: Size?,  // cut the power once this many bytes have reached the chip
 }
 
+data Play {
+  cut_after: Size?,  // cut the power once this many bytes have reached the chip
+}
+
 data Shift {
   faults: Size = 1000,  // how many faults happen
   kinds: Kinds = 3,     // how many fault counters there are, besides the total
@@ -55,6 +61,7 @@ data Outlook {
 }
 
 Command is cli.Cli
+Play is cli.Cli { cut_after as "--cut-after BYTES" }
 Shift is cli.Cli { cut_after as "--cut-after BYTES" }
 Power is cli.Cli { cut_after as "--cut-after BYTES" }
 
@@ -80,16 +87,32 @@ fn write(path: Path, words: [Text], power: Power) {
   chip.commit(change.pages_for(changes, chip.engine))
 }
 
-// It has no commit of its own to refuse, and the one that it finishes has been made.
-fn recover(path: Path, power: Power) -> u8 {
-  write(path, [], power) catch WornOut(worn) {
-    return complain(
-      :worn_out,
-      "slot {worn.slot} is worn out, so what the cut left can't be finished",
-    )
+fn play(path: Path, log_path: Path, options: Play) {
+  var chip = Image.open(path)
+  log = Log.parse(io.read(log_path), chip.engine.layout())
+  chip.cut_power_after(options.cut_after)
+  if log.commits.is_empty() { finish(edit chip) }
+  for at, commit in log.commits {
+    explained(() => chip.commit(log.pages_for(at, chip.engine)), line: commit.line)
   }
 
-  0
+  io.write_stdout("played {log.commits.size.with_noun("commit")}, skipped 0\n")
+}
+
+fn recover(path: Path, power: Power) {
+  var chip = Image.open(path)
+  chip.cut_power_after(power.cut_after)
+  finish(edit chip)
+}
+
+// It has no commit of its own to refuse, and the one that it finishes has been made.
+fn finish(edit chip: Image) {
+  chip.commit([]) catch WornOut(worn) {
+    fail Complaint {
+      trouble: :worn_out,
+      message: "slot {worn.slot} is worn out, so what the cut left can't be finished",
+    }
+  }
 }
 
 // A damaged page, a damaged wear count or a lost commit doesn't hide the other pages: they're
@@ -130,8 +153,9 @@ fn run(command: Command) -> u8 {
   match command {
     :format(chip, options) => format(chip.path(), options)
     :write(chip, changes, power) => write(chip.path(), changes, power)
+    :play(chip, log, options) => play(chip.path(), log.path(), options)
     :read(chip, pages) => return read(chip.path(), pages)
-    :recover(chip, power) => return recover(chip.path(), power)
+    :recover(chip, power) => recover(chip.path(), power)
     :report(chip) => io.write_stdout(report.report(image.snapshot(chip.path())))
     :station(chip, shift) => run_station(chip.path(), shift)
     :forecast(chip, outlook) => {

@@ -524,3 +524,73 @@ test "two commands at once act as if one ran after the other" with scenarios {
   (first, second) = (each(Concurrent.all), each(Concurrent.all))
   with_chip(() => check_concurrent(first.arguments, second.arguments, reads: ["read chip"]))
 }
+
+test "play leaves the file that a write of each line would" with scenarios {
+  with_chip(() => {
+    write_file("twin", read_file_bytes("chip") else panic("it was just made"))
+    write_file("log", "# Monday\n0+1 1=ab\n\n1+1\t2+1\r\n0+300")
+    expect printed("play chip log") == "played 3 commits, skipped 0\n"
+    for changes in ["0+1 1=ab", "1+1 2+1", "0+300"] { _ = printed("write twin {changes}") }
+    expect read_file_bytes("chip") == read_file_bytes("twin")
+
+    write_file("log", "0+1\n")
+    expect printed("play chip log") == "played 1 commit, skipped 0\n"
+    expect printed("read chip 0") == "0=000000000000012e\n"
+  })
+}
+
+test "a log with a wrong line isn't played at all" with scenarios {
+  with_chip(() => {
+    before = read_file_bytes("chip")
+    write_file("log", "0+1\n#\n3+1\n")
+    expect run_command("play chip log") == failure(2, "line 3: there's no page 3: the last is 2")
+    expect run_command("play chip other") == failure(1, "\"other\": no such file or folder")
+    expect read_file_bytes("chip") == before
+  })
+}
+
+// Each of these commits writes three slots, which is 129 bytes.
+test "play's cut counts the whole run's bytes" with scenarios {
+  (bytes, line, count) = each((0, 1, 0), (128, 1, 1), (129, 3, 1), (171, 3, 1), (172, 3, 2))
+  with_chip(() => {
+    write_file("log", "0+1\n\n0+1\n")
+    expect run_command("play chip log --cut-after {bytes}")
+      == failure(3, "line {line}: the power was cut")
+    expect printed("read chip 0") == "0={count.hex(16)}\n"
+  })
+}
+
+test "damage, overflow or wear stops play at its line, and earlier commits stay" with scenarios {
+  with_chip(() => {
+    damage_slot(2)
+    write_file("log", "0+1\n1+1 2+1\n0+1\n")
+    expect run_command("play chip log") == failure(5, "line 2: page 2 is damaged")
+    write_file("log", "0+1\n1+1 0+18446744073709551614\n0+1\n")
+    expect run_command("play chip log")
+      == failure(2, "line 2: the count in page 0 can't go that high")
+    expect printed("read chip 0 1") == "0=0000000000000002\n1=0000000000000000\n"
+
+    expect_warning("format frail --page-size 8 --gap-every 16 --endurance 1", ": try --gap-every 1")
+    write_file("log", "5+1\n5+1\n6+1\n")
+    expect run_command("play frail log")
+      == failure(4, "line 2: slot 5 is worn out, so the commit wasn't made")
+    expect printed("read frail 5 6") == "5=0000000000000001\n6=0000000000000000\n"
+  })
+}
+
+test "with nothing to play, play does what recover does" with scenarios {
+  with_chip(() => {
+    write_file("log", "# nothing yet\n")
+    expect run_command("write chip 0=aa 1=bb --cut-after 86").exit_code == 3
+    write_file("twin", read_file_bytes("chip") else panic("it was just made"))
+    expect run_command("play chip log --cut-after 50") == run_command("recover twin --cut-after 50")
+    expect printed("play chip log") == "played 0 commits, skipped 0\n"
+    _ = printed("recover twin")
+    expect read_file_bytes("chip") == read_file_bytes("twin")
+
+    expect_warning("format frail --pages 2 --page-size 1 --journal 8 --endurance 1")
+    expect run_command("write frail 1=03 --cut-after 40").exit_code == 3
+    expect run_command("play frail log")
+      == failure(4, "slot 1 is worn out, so what the cut left can't be finished")
+  })
+}

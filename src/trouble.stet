@@ -17,12 +17,14 @@ pub table Trouble | exit_code: u8 {
 
 pub data Complaint { trouble: Trouble, message: Text }
 
-// Turns each of the work's failures into a Complaint.
+// Turns each of the work's failures into a Complaint, which names the log's line if it's given.
 pub fn explained<T>(
-  work: fn() -> T fails io.Error | BadChange | Refusal | station.Problem | PowerCut | WornOut | BadImage | DamagedPage | JournalLost,
+  work: fn() -> T fails Complaint | io.Error | BadChange | Refusal | station.Problem | PowerCut | WornOut | BadImage | DamagedPage | JournalLost,
+  line: Size? = none,
 ) -> T {
   work() catch failure {
     (trouble, message) = match failure {
+      Complaint(e) => (e.trouble, e.message)
       io.Error(e) => (Trouble.file, "{e}")
       BadChange(e) => (Trouble.request, "{e}")
       Refusal(e) => (Trouble.request, "{e}")
@@ -34,6 +36,7 @@ pub fn explained<T>(
       JournalLost(e) => (Trouble.damaged, "{e}")
     }
 
-    fail Complaint { trouble, message }
+    place = if line is some(number) { "line {number}: " } else { "" }
+    fail Complaint { trouble, message: place + message }
   }
 }

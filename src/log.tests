@@ -1,14 +1,13 @@
+import codec
+import ./helpers { commit, new_store, page }
 import ./trouble { Complaint }
 
 const small = Layout { pages: 3, page_size: 8, journal: 8, gap_every: 2 }
 
 test "a log's commits keep their lines' numbers" {
   text = concat(["# caf", [0xe9], "\n\t0+1  \t1=ab \r\n\r\n \t\n#\n2+2"])
-  expect Log.parse(text, small).commits == [
-    Commit { line: 2, changes: change.parse_all(["0+1", "1=ab"]) },
-    Commit { line: 6, changes: change.parse_all(["2+2"]) },
-  ]
-
+  expect Log.parse(text, small).commits.map(found => (found.line, found.changes))
+    == [(2, change.parse_all(["0+1", "1=ab"])), (6, change.parse_all(["2+2"]))]
   expect Log.parse("", small).commits.is_empty()
 }
 
@@ -28,4 +27,57 @@ test "the first line that's wrong whatever the pages hold is named" {
 
   expect Log.parse("0+1\n\n{wrong}\nworse\n", small) fails Complaint { trouble: :request, message }
     and message.starts_with("line 3: ")
+}
+
+test finished_lines {
+  ""             => ""
+  "0+1"          => ""
+  "0+1\r\n"      => "0+1\r\n"
+  "0+1\n\n0+1\r" => "0+1\n\n"
+}
+
+const marked = Layout { pages: 4, page_size: 13, journal: 12, gap_every: 2 }
+
+// A new chip that has had the whole of this log, with its mark in page 3.
+fn after_playing(text: Str) -> Store {
+  var engine = new_store(marked)
+  log = Log.parse(text, marked, 3)
+  for at in 0..log.commits.size { commit(edit engine, log.pages_for(at, engine)) }
+  engine
+}
+
+// Chips keep their marks from one build to the next. This checksum was worked out apart from the
+// code, from the comment in mark.stet.
+test "a mark's bytes are as documented" {
+  expect codec.hex(after_playing("0+300 1=00ab00\n2=00\n").read(3)) == "000000000000000208fa5ea300"
+}
+
+test "a mark is found in a log that begins with the same commits, however they're written" {
+  text = each("0+1 1=ab\n2+1\n", "#\n 0+1\t1=ab\r\n\n2+1\n0+5\n", "00+01 1=AB00\n2+1\n")
+  expect Log.parse(text, marked, 3).played_on(after_playing("0+1 1=ab\n2+1\n")) == 2
+  expect Log.parse(text, marked, 3).played_on(new_store(marked)) == 0
+}
+
+test "a mark isn't found in any other log" {
+  text = each(
+    "",
+    "0+1 1=ab\n",
+    "0+1\n1=ab 2+1\n",
+    "1=ab 0+1\n2+1\n",
+    "2+1\n0+1 1=ab\n",
+    "0+2 1=ab\n2+1\n",
+    "0+1 1=00ab\n2+1\n",
+    "0+1 1=ab\n1+1\n",
+    "0+1 1=ab\n2=0000000000000001\n",
+  )
+
+  expect Log.parse(text, marked, 3).played_on(after_playing("0+1 1=ab\n2+1\n")) fails :other_log(3)
+}
+
+test "a page that differs from a mark in any byte isn't one" {
+  var engine = after_playing(each("", "0+1\n"))
+  var held = engine.read(3)
+  held[each(0..13)] ^= 0x80
+  commit(edit engine, [page(3, held)])
+  expect Log.parse("0+1\n0+1\n", marked, 3).played_on(engine) fails :other_log(3)
 }

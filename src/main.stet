@@ -8,7 +8,7 @@ import ./chip { Endurance }
 import ./forecast { forecast }
 import ./image { BadImage, Image, Loaded }
 import ./layout { Interval, JournalSize, Layout, PageCount, PageSize }
-import ./log { Log }
+import ./log { Log, finished_lines }
 import ./pace
 import ./report
 import ./station { Kinds, Station }
@@ -44,6 +44,7 @@ data Power {
 }
 
 data Play {
+  mark: Size?,       // remember in this page what's been played, and skip that next time
   cut_after: Size?,  // cut the power once this many bytes have reached the chip
 }
 
@@ -61,7 +62,7 @@ data Outlook {
 }
 
 Command is cli.Cli
-Play is cli.Cli { cut_after as "--cut-after BYTES" }
+Play is cli.Cli { mark as "--mark PAGE", cut_after as "--cut-after BYTES" }
 Shift is cli.Cli { cut_after as "--cut-after BYTES" }
 Power is cli.Cli { cut_after as "--cut-after BYTES" }
 
@@ -88,15 +89,25 @@ fn write(path: Path, words: [Text], power: Power) {
 }
 
 fn play(path: Path, log_path: Path, options: Play) {
+  // The chip is locked first. A log that was read before waiting for another run could be shorter
+  // than the one that that run has marked.
   var chip = Image.open(path)
-  log = Log.parse(io.read(log_path), chip.engine.layout())
-  chip.cut_power_after(options.cut_after)
-  if log.commits.is_empty() { finish(edit chip) }
-  for at, commit in log.commits {
-    explained(() => chip.commit(log.pages_for(at, chip.engine)), line: commit.line)
+  text = io.read(log_path)
+  lines = if options.mark is none { text[..] } else { finished_lines(text) }
+  log = Log.parse(lines, chip.engine.layout(), options.mark)
+  skipped = log.played_on(chip.engine)
+  if lines.size < text.size {
+    io.print_error("gapring: the log ends with an unfinished line, which is left for the next run")
   }
 
-  io.write_stdout("played {log.commits.size.with_noun("commit")}, skipped 0\n")
+  chip.cut_power_after(options.cut_after)
+  if skipped == log.commits.size { finish(edit chip) }
+  for at in skipped..log.commits.size {
+    explained(() => chip.commit(log.pages_for(at, chip.engine)), line: log.commits[at].line)
+  }
+
+  played = log.commits.size - skipped
+  io.write_stdout("played {played.with_noun("commit")}, skipped {skipped.with_commas()}\n")
 }
 
 fn recover(path: Path, power: Power) {

@@ -594,3 +594,85 @@ test "with nothing to play, play does what recover does" with scenarios {
       == failure(4, "slot 1 is worn out, so what the cut left can't be finished")
   })
 }
+
+// Runs the scene with a file named chip, whose pages can hold a mark. Its slots are 47 bytes, and a
+// commit holds three pages.
+fn with_wide_chip(scene: fn()) {
+  scenarios.run(main, autostart: false, () => {
+    _ = printed("format chip --pages 5 --page-size 12 --journal 12 --gap-every 2 --endurance 1000")
+    scene()
+  })
+}
+
+const unfinished_line =
+  "gapring: the log ends with an unfinished line, which is left for the next run\n"
+
+test "a marked log is played on after a cut, once it has grown" with scenarios {
+  with_wide_chip(() => {
+    first = "3=0000000000000007c0ffee\n"
+    write_file("bad.log", "0+1 1+1\n\n# three pages and the mark are too many\n0+1 1+1 2+1\n")
+    write_file("day.log", "# Monday\n{first}0+1 1+1\n\n0+1\t2+1\r\n0+300 3+300\n")
+    write_file("grown.log", "{first}0+1   1+1\n0+1 2+1\n0+300 3+300\n# Tuesday\n0+1 1+1\n0+1 2+")
+    write_file("other.log", "{first}0+1 2+1\n0+1 2+1\n0+300 3+300\n0+1 1+1\n0+1 1+1\n")
+
+    expect run_command("play chip bad.log --mark 4")
+      == failure(2, "line 4: too many pages for one commit, which holds 3 with the mark")
+    expect run_command("play chip day.log --mark 4 --cut-after 762")
+      == failure(3, "line 5: the power was cut")
+    expect run_command("play chip grown.log --mark 4")
+      == CommandResult { stdout: "played 2 commits, skipped 3\n", stderr: unfinished_line }
+    expect run_command("play chip other.log --mark 4")
+      == failure(2, "page 4 isn't the mark of the commits that this log begins with")
+    expect printed("write chip 1+255 2=ab") == ""
+    expect printed("read chip 0 1 2 3")
+      == "0=000000000000012f00000000\n1=000000000000010100000000\n"
+        + "2=ab0000000000000000000000\n3=0000000000000133c0ffee00\n"
+  })
+}
+
+test "a half-written line is played once it's finished" with scenarios {
+  with_wide_chip(() => {
+    write_file("log", "0+1\n0+2")
+    expect run_command("play chip log --mark 4")
+      == CommandResult { stdout: "played 1 commit, skipped 0\n", stderr: unfinished_line }
+    write_file("log", "0+1\n0+25\r")
+    expect run_command("play chip log --mark 4")
+      == CommandResult { stdout: "played 0 commits, skipped 1\n", stderr: unfinished_line }
+    write_file("log", "0+1\n0+25\r\n")
+    expect printed("play chip log --mark 4") == "played 1 commit, skipped 1\n"
+    expect printed("read chip 0") == "0=000000000000001a00000000\n"
+  })
+}
+
+test "the mark is written as its commit's last page" with scenarios {
+  with_wide_chip(() => {
+    write_file("twin", read_file_bytes("chip") else panic("it was just made"))
+    write_file("log", "3+1 2=ab\n")
+    _ = printed("play chip log --mark 0")
+    _ = printed("write twin 3+1 2=ab {printed("read chip 0").trim()}")
+    expect read_file_bytes("chip") == read_file_bytes("twin")
+  })
+}
+
+// The cut leaves a commit to finish, and even that isn't written.
+test "a mark that can't be used is refused, and nothing is written" with scenarios {
+  with_wide_chip(() => {
+    expect run_command("write chip 3=01 --cut-after 47").exit_code == 3
+    var bytes = read_file_bytes("chip") else panic("it was just made")
+    bytes[32 + 2 * 51 + 18] ^= 1
+    write_file("chip", bytes)
+    write_file("log", "0+1\n1=\n")
+
+    expect run_command("play chip log --mark 1")
+      == failure(2, "line 2: page 1 is the mark, so the log can't change it")
+    expect run_command("play chip log --mark 2") == failure(5, "page 2 is damaged")
+    expect run_command("play chip log --mark 3")
+      == failure(2, "page 3 isn't the mark of the commits that this log begins with")
+    expect run_command("play chip log --mark 5") == failure(2, "there's no page 5: the last is 4")
+    expect read_file_bytes("chip") == bytes
+
+    _ = printed("format narrow --page-size 11")
+    expect run_command("play narrow log --mark 4")
+      == failure(2, "the pages are too small for a mark, which takes 12 bytes")
+  })
+}

@@ -300,7 +300,7 @@ pub fn Store.commit<E>(edit self, pages: [Page], save: fn(Chip, [Size]) fails E)
   @is_interrupted = false
 }
 
-fn check_exists(layout: Layout, number: Size) {
+pub fn check_exists(layout: Layout, number: Size) {
   if number >= layout.pages { fail Refusal.no_such_page(number, layout.pages) }
 }
 

@@ -3,6 +3,7 @@ import io
 import ./change { BadChange }
 import ./chip { PowerCut }
 import ./image { BadImage }
+import ./mark { BadMark }
 import ./recovery { JournalLost }
 import ./station
 import ./store { DamagedPage, Refusal, WornOut }
@@ -19,7 +20,7 @@ pub data Complaint { trouble: Trouble, message: Text }
 
 // Turns each of the work's failures into a Complaint, which names the log's line if it's given.
 pub fn explained<T>(
-  work: fn() -> T fails Complaint | io.Error | BadChange | Refusal | station.Problem | PowerCut | WornOut | BadImage | DamagedPage | JournalLost,
+  work: fn() -> T fails Complaint | io.Error | BadChange | BadMark | Refusal | station.Problem | PowerCut | WornOut | BadImage | DamagedPage | JournalLost,
   line: Size? = none,
 ) -> T {
   work() catch failure {
@@ -27,6 +28,7 @@ pub fn explained<T>(
       Complaint(e) => (e.trouble, e.message)
       io.Error(e) => (Trouble.file, "{e}")
       BadChange(e) => (Trouble.request, "{e}")
+      BadMark(e) => (Trouble.request, "{e}")
       Refusal(e) => (Trouble.request, "{e}")
       station.Problem(e) => (Trouble.request, "{e}")
       PowerCut(_) => (Trouble.power_cut, "the power was cut")

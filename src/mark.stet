@@ -1,0 +1,74 @@
+// The page that remembers how much of a log has been played. Numbers are big-endian:
+//
+//     count of commits (8) | CRC-32C of those commits (4) | zeros
+//
+// In the checksum, a commit is its number of changes (2) and then each of them:
+//
+//     page (2) | "=" | size (2) | contents, without the zeros at their end
+//     page (2) | "+" | amount (8)
+import crc
+import ./change { Change }
+import ./layout { Layout }
+import ./store
+
+const mark_size = 12
+
+// A page of zeros is the default Mark, which is that of a new log.
+pub data Mark { count: Size = 0, checksum: u32 = 0 }
+
+pub type BadMark = too_small | named(page: Size) | no_room(limit: Size) | other_log(page: Size)
+
+BadMark is Shown {
+  fn text(self) -> LogLine {
+    match self {
+      :too_small => "the pages are too small for a mark, which takes 12 bytes"
+      :named(page) => "page {page} is the mark, so the log can't change it"
+      :no_room(limit) => "too many pages for one commit, which holds {limit} with the mark"
+      :other_log(page) => "page {page} isn't the mark of the commits that this log begins with"
+    }
+  }
+}
+
+pub fn check_page(layout: Layout, page: Size) {
+  store.check_exists(layout, page)
+  if layout.page_size < mark_size { fail BadMark.too_small }
+}
+
+// Refuses a commit that the mark can't be added to.
+pub fn check_commit(layout: Layout, page: Size, changes: [Change]) {
+  if changes.any(change => change.page == page) { fail BadMark.named(page) }
+  if changes.size >= layout.largest_commit() { fail BadMark.no_room(layout.largest_commit()) }
+}
+
+pub fn Mark.after(self, changes: [Change]) -> Mark {
+  var bytes = List<u8>()
+  bytes.put_be16(u16(changes.size))
+  for change in changes { put_change(edit bytes, change) }
+  Mark { count: @count + 1, checksum: crc.crc32c(@checksum, bytes) }
+}
+
+fn put_change(edit bytes: List<u8>, change: Change) {
+  bytes.put_be16(u16(change.page))
+  match change.action {
+    :set(contents) => {
+      size = if contents.find_last_where(byte => byte != 0) is some(last) { last + 1 } else { 0 }
+      bytes.push('=')
+      bytes.put_be16(u16(size))
+      bytes.extend(contents[..size])
+    }
+    :add(amount) => {
+      bytes.push('+')
+      bytes.put_be64(amount)
+    }
+  }
+}
+
+pub fn Mark.contents(self, layout: Layout) -> List<u8> {
+  require layout.page_size >= mark_size
+
+  var contents = List<u8>()
+  contents.put_be64(u64(@count))
+  contents.put_be32(@checksum)
+  contents.grow_to(layout.page_size, 0)
+  contents
+}

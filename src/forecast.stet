@@ -1,7 +1,10 @@
-// How long a chip will last under the station's faults.
+// How long a chip will last under the station's faults, or under a log's commits.
+import ./log { Log }
+import ./record { Page }
 import ./report
 import ./station { Kinds, Station }
 import ./store { Store, WornOut }
+import ./trouble { Complaint, explained }
 
 // Runs the station on a chip that's only in memory, until it wears out or has counted `limit`
 // faults.
@@ -21,5 +24,45 @@ pub fn forecast(take engine: Store, kinds: Kinds, seed: Int, limit: Size?) -> Te
 fn describe(engine: Store, outcome: Str, faults: Int) -> Text {
   "{outcome} {faults.with_noun("more fault", "more faults")}\n"
     + "a total at a fixed address would last for {engine.chip.endurance.with_commas()} in all\n"
+    + report.summary(engine)
+}
+
+// Plays the whole log over and over on a chip that's only in memory, whatever its mark holds, until
+// it wears out or `limit` passes are done.
+pub fn forecast_log(take engine: Store, log: Log, limit: Size?) -> Text {
+  if log.commits.is_empty() {
+    fail Complaint { trouble: :request, message: "the log has no commits" }
+  }
+
+  var passes = 0, commits = 0
+  while passes != limit {
+    for at in 0..log.commits.size {
+      worn = explained(
+        () => commit_unless_worn(edit engine, log.pages_for(at, engine)),
+        line: log.commits[at].line,
+      )
+
+      if worn is some(slot) {
+        return describe_passes(engine, "slot {slot} wears out after", commits, passes)
+      }
+
+      commits += 1
+    }
+
+    passes += 1
+  }
+
+  describe_passes(engine, "nothing wears out in", commits, passes)
+}
+
+// Returns the slot that's too worn, if the commit is refused for wear.
+fn commit_unless_worn(edit engine: Store, pages: [Page]) -> Size? {
+  engine.commit(pages, (_, _) => {}) catch WornOut(worn) { return worn.slot }
+  none
+}
+
+fn describe_passes(engine: Store, outcome: Str, commits: Int, passes: Int) -> Text {
+  "{outcome} {commits.with_noun("more commit")}\n"
+    + "that is {passes.with_noun("whole pass", "whole passes")} of the log\n"
     + report.summary(engine)
 }

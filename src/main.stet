@@ -5,7 +5,7 @@ import io
 import system
 import ./change
 import ./chip { Endurance }
-import ./forecast { forecast }
+import ./forecast { forecast, forecast_log }
 import ./image { BadImage, Image, Loaded }
 import ./layout { Interval, JournalSize, Layout, PageCount, PageSize }
 import ./log { Log, finished_lines }
@@ -25,7 +25,7 @@ type Command =
   | recover(chip: cli.File, Power)  // finish what a power cut left undone
   | report(chip: cli.File)  // show the wear on every slot
   | station(chip: cli.File, Shift)  // commit random faults to the counters, and print them
-  | forecast(chip: cli.File, Outlook)  // run the station on a copy until it wears out
+  | forecast(chip: cli.File, Outlook)  // run the station or a log on a copy until it wears out
 
 type Changes = List<Text> where it.size > 0
 
@@ -48,22 +48,32 @@ data Play {
   cut_after: Size?,  // cut the power once this many bytes have reached the chip
 }
 
+const default_kinds = 3
+const default_seed = 1
+
 data Shift {
-  faults: Size = 1000,  // how many faults happen
-  kinds: Kinds = 3,     // how many fault counters there are, besides the total
-  seed: Int = 1,        // picks each fault's kind
-  cut_after: Size?,     // cut the power once this many bytes have reached the chip
+  faults: Size = 1000,           // how many faults happen
+  kinds: Kinds = default_kinds,  // how many fault counters there are, besides the total
+  seed: Int = default_seed,      // picks each fault's kind
+  cut_after: Size?,              // cut the power once this many bytes have reached the chip
 }
 
 data Outlook {
-  faults: Size?,     // stop after this many faults
-  kinds: Kinds = 3,  // how many fault counters there are, besides the total
-  seed: Int = 1,     // picks each fault's kind
+  faults: Size?,   // stop after this many faults
+  kinds: Kinds?,   // how many fault counters there are, besides the total (3 by default)
+  seed: Int?,      // picks each fault's kind (1 by default)
+  log: cli.File?,  // play this log over and over, in place of the station
+  mark: Size?,     // with --log: write this page in each commit too, as play does
+  passes: Size?,   // with --log: stop after playing it this many times
 }
+  where log is none or (faults is none and kinds is none and seed is none),
+    "--log can't be used with --faults, --kinds or --seed",
+    log is not none or (mark is none and passes is none), "--mark and --passes need --log"
 
 Command is cli.Cli
 Play is cli.Cli { mark as "--mark PAGE", cut_after as "--cut-after BYTES" }
 Shift is cli.Cli { cut_after as "--cut-after BYTES" }
+Outlook is cli.Cli { log as "--log LOG", mark as "--mark PAGE" }
 Power is cli.Cli { cut_after as "--cut-after BYTES" }
 
 fn format(path: Path, options: Format) {
@@ -160,6 +170,17 @@ fn run_station(path: Path, shift: Shift) {
   io.write_stdout(machine.counts(chip.engine))
 }
 
+fn run_forecast(path: Path, outlook: Outlook) {
+  engine = image.snapshot(path)
+  if outlook.log is some(file) {
+    log = Log.parse(io.read(file.path()), engine.layout(), outlook.mark)
+    io.write_stdout(forecast_log(engine, log, outlook.passes))
+  } else {
+    (kinds, seed) = (outlook.kinds else default_kinds, outlook.seed else default_seed)
+    io.write_stdout(forecast(engine, kinds, seed, outlook.faults))
+  }
+}
+
 fn run(command: Command) -> u8 {
   match command {
     :format(chip, options) => format(chip.path(), options)
@@ -169,10 +190,7 @@ fn run(command: Command) -> u8 {
     :recover(chip, power) => recover(chip.path(), power)
     :report(chip) => io.write_stdout(report.report(image.snapshot(chip.path())))
     :station(chip, shift) => run_station(chip.path(), shift)
-    :forecast(chip, outlook) => {
-      engine = image.snapshot(chip.path())
-      io.write_stdout(forecast(engine, outlook.kinds, outlook.seed, outlook.faults))
-    }
+    :forecast(chip, outlook) => run_forecast(chip.path(), outlook)
   }
 
   0

@@ -627,6 +627,9 @@ test "a marked log is played on after a cut, once it has grown" with scenarios {
     expect printed("read chip 0 1 2 3")
       == "0=000000000000012f00000000\n1=000000000000010100000000\n"
         + "2=ab0000000000000000000000\n3=0000000000000133c0ffee00\n"
+    expect printed("forecast chip --log day.log --mark 4")
+      == "slot 0 wears out after 2,450 more commits\nthat is 612 whole passes of the log\n"
+        + "wear: least 988, mean 993, most 1,000, of 1,000 tolerated\n"
   })
 }
 
@@ -674,5 +677,66 @@ test "a mark that can't be used is refused, and nothing is written" with scenari
     _ = printed("format narrow --page-size 11")
     expect run_command("play narrow log --mark 4")
       == failure(2, "the pages are too small for a mark, which takes 12 bytes")
+  })
+}
+
+test "a log's forecast stops after its passes, and leaves the chip alone" with scenarios {
+  with_wide_chip(() => {
+    before = read_file_bytes("chip")
+    write_file("log", "0+1\n")
+    expect printed("forecast chip --log log --passes 1")
+      == "nothing wears out in 1 more commit\nthat is 1 whole pass of the log\n"
+        + "wear: least 0, mean 0, most 1, of 1,000 tolerated\n"
+    expect printed("forecast chip --log log --passes 0")
+      .starts_with("nothing wears out in 0 more commits\nthat is 0 whole passes of the log\n")
+
+    // The whole log includes a last line with no ending.
+    write_file("log", "0+1\n1+1")
+    expect printed("forecast chip --log log --mark 4 --passes 616")
+      .starts_with("nothing wears out in 1,232 more commits\nthat is 616 whole passes of the log\n")
+    expect read_file_bytes("chip") == before
+  })
+}
+
+test "a log's forecast writes the mark whatever it holds, but stops for other troubles"
+    with scenarios {
+  with_wide_chip(() => {
+    _ = printed("write chip 3=01")
+    var bytes = read_file_bytes("chip") else panic("it was just made")
+    bytes[32 + 2 * 51 + 18] ^= 1
+    write_file("chip", bytes)
+    write_file("log", "0+1\n")
+    for page in [2, 3] {
+      _ = printed("forecast chip --log log --mark {page} --passes 9")
+    }
+
+    expect run_command("forecast chip --log log --mark 0")
+      == failure(2, "line 1: page 0 is the mark, so the log can't change it")
+
+    write_file("log", "0+1\n2+1\n")
+    expect run_command("forecast chip --log log") == failure(5, "line 2: page 2 is damaged")
+    write_file("log", "\n0+9223372036854775808\n")
+    expect run_command("forecast chip --log log")
+      == failure(2, "line 2: the count in page 0 can't go that high")
+    write_file("log", "# nothing yet\n")
+    expect run_command("forecast chip --log log") == failure(2, "the log has no commits")
+  })
+}
+
+test "a forecast is of the station or of a log, and not of both" with scenarios {
+  with_wide_chip(() => {
+    write_file("log", "0+1\n")
+    for option in ["--faults 1", "--kinds 3", "--seed 1"] {
+      outcome = run_command("forecast chip --log log {option}")
+      expect outcome.exit_code == 2 and outcome.stderr.contains("--log can't be used with")
+    }
+
+    for option in ["--mark 4", "--passes 1"] {
+      outcome = run_command("forecast chip {option}")
+      expect outcome.exit_code == 2 and outcome.stderr.contains("need --log")
+    }
+
+    expect printed("forecast chip --faults 99")
+      == printed("forecast chip --faults 99 --kinds 3 --seed 1")
   })
 }

@@ -1,0 +1,176 @@
+// The rules that must hold of additions and logs, tried through the real main on a simulated
+// machine, against a plain model.
+import sim
+import server/scenarios { check_concurrent, power_loss, run_command, write_file }
+import ./main as gapring
+
+fn printed(command: Str) -> Text {
+  outcome = run_command(command)
+  expect outcome.exit_code == 0
+  outcome.stdout
+}
+
+// A generated line, which changes one or two of pages 0 to 2. Page 3 is left for the mark.
+data Line { first: u8, has_two: Bool, is_addition: Bool, value: u8 }
+
+fn Line.pages(self) -> List<Int> {
+  List.filled_by(if @has_two { 2 } else { 1 }, index => (Int(@first) + index) % 3)
+}
+
+fn Line.text(self) -> Text {
+  action = if @is_addition { "+{@value}" } else { "={Int(@value).hex(16)}{Int(@value).hex(2)}" }
+  @pages().map(page => "{page}{action}").join(" ") + "\n"
+}
+
+fn log_of(lines: [Line]) -> Text { lines.map(line => line.text()).join("") }
+
+// What `read chip 0 1 2` prints once each of these lines has been committed.
+fn model(lines: [Line]) -> Text {
+  var counts = [0, 0, 0], ninth_bytes = [0, 0, 0]
+  for line in lines {
+    for page in line.pages() {
+      counts[page] = Int(line.value) + if line.is_addition { counts[page] } else { 0 }
+      if not line.is_addition { ninth_bytes[page] = line.value }
+    }
+  }
+
+  List
+    .filled_by(3, page => "{page}={counts[page].hex(16)}{ninth_bytes[page].hex(2)}000000\n")
+    .join("")
+}
+
+// Expects the chip to have just the lines that its mark counts, and returns that count.
+fn marked_count(lines: [Line]) -> Int {
+  pages = printed("read chip 3 0 1 2")
+  count = pages[2..18].parse_digits(16) else panic("a page is printed in hex")
+  expect count <= lines.size and pages.cut('\n').1 == model(lines[..count])
+  count
+}
+
+fn with_chip(options: Str, scene: fn()) {
+  scenarios.run(gapring.main, autostart: false, () => {
+    _ = printed("format chip --pages 4 --page-size 12 --journal 12 {options}")
+    scene()
+  })
+}
+
+type Pace = Int where 1 <= it <= 4
+
+// The log grows by some bytes, which may end anywhere in a line, and is played until a cut.
+data Run { growth: u8, cut: u8 }
+
+test "each commit is made once and in order, however the log grows and play is cut" (
+  pace: Pace,
+  lines: List<Line>,
+  runs: List<Run>,
+) with scenarios {
+  set_time_limit(120s)
+  whole = log_of(lines)
+  with_chip("--gap-every {pace}", () => {
+    var size = 0, count = 0
+    for run in runs.first_items(12) {
+      size += Int(run.growth) % 64
+      text = whole.first_bytes(size)
+      write_file("log", text)
+      outcome = run_command("play chip log --mark 3 --cut-after {Int(run.cut) * 37 % 1000}")
+      before = replace(edit count, marked_count(lines))
+      expect before <= count <= text.count("\n")
+      if outcome.exit_code == 3 { continue }
+      expect count == text.count("\n")
+      expect outcome.stdout == "played {(count - before).with_noun("commit")}, skipped {before}\n"
+    }
+
+    write_file("log", whole)
+    expect printed("play chip log --mark 3").ends_with(", skipped {count.with_commas()}\n")
+    expect marked_count(lines) == lines.size
+  })
+}
+
+const sample: List<Line> = [
+  Line { first: 0, has_two: true, is_addition: true, value: 1 },
+  Line { first: 1, has_two: false, is_addition: false, value: 16 },
+  Line { first: 1, has_two: true, is_addition: true, value: 4 },
+]
+
+test "each commit is made once, whatever happens to the process or the real disk" with scenarios {
+  set_time_limit(120s)
+  with_chip("--gap-every 2", () => {
+    write_file("log", log_of(sample))
+    outcome = simulate(() => run_command("play chip log --mark 3"))
+    count = marked_count(sample)
+    if outcome.exit_code == 0 { expect count == sample.size }
+
+    // After a disk error, a power loss may still undo the last commit that `read` showed.
+    again = printed("play chip log --mark 3")
+    expect again.ends_with(", skipped {count}\n")
+      or (outcome.exit_code == 1 and again.ends_with(", skipped {count - 1}\n"))
+    power_loss()
+    expect marked_count(sample) == sample.size
+  })
+}
+
+table Overlapping | arguments: Str {
+  marked          | "play chip log --mark 3"
+  unmarked        | "play chip log"
+  addition        | "write chip 0+8 1+8"
+}
+
+test "plays and additions at once act as if one ran after the other" with scenarios {
+  set_time_limit(120s)
+  (first, second) = (each(Overlapping.all), each(Overlapping.all))
+  with_chip("--gap-every 2", () => {
+    write_file("log", log_of(sample[..2]))
+    check_concurrent(first.arguments, second.arguments, reads: ["read chip"])
+  })
+}
+
+test "a play isn't refused because another has played more of a growing log" with scenarios {
+  operation = each(1..=12)
+  with_chip("--gap-every 2", () => {
+    write_file("log", log_of(sample[..1]))
+    (first, second) = sim.pause_at_file_operation(
+      operation,
+      1s,
+      () => run_command("play chip log --mark 3"),
+      _ => {
+        write_file("log", log_of(sample))
+        run_command("play chip log --mark 3")
+      },
+    )
+
+    expect first.exit_code == 0 and second?.exit_code == 0
+    expect marked_count(sample) == sample.size
+  })
+}
+
+// The chip has been cut first, so it may have a commit or moves to finish.
+test "a log's forecast is just what the chip then takes" (
+  pace: Pace,
+  life: u8,
+  first: Line,
+  rest: List<Line>,
+  cut: u8,
+  is_marked: Bool,
+) with scenarios {
+  set_time_limit(120s)
+  lines = [first] + copy rest.first_items(4)
+  endurance = 1 + Int(life) % 12
+  mark = if is_marked { " --mark 3" } else { "" }
+  with_chip("--gap-every {pace} --endurance {endurance}", () => {
+    _ = run_command("write chip 0+1 1+1 --cut-after {Int(cut) * 37 % 300}")
+    write_file("log", log_of(lines))
+    predicted = printed("forecast chip --log log{mark}")
+
+    // A commit takes two writes or more, so 17 slots can't last for this many passes.
+    write_file("log", log_of(lines).repeat(9 * endurance))
+    outcome = run_command("play chip log{mark}")
+    expect outcome.exit_code == 4
+    [_, "line", line, "slot", slot, ..] =
+      outcome.stderr.words().list() else panic("{outcome.stderr}")
+    made = (line.trim_suffix(":").to_int() else panic("a line has a number")) - 1
+    wear = printed("report chip").lines().last() else panic("a report has lines")
+    expect predicted
+      == "slot {slot} wears out after {made.with_noun("more commit")}\n"
+        + "that is {(made / lines.size).with_noun("whole pass", "whole passes")} of the log\n{wear}\n"
+  })
+}

@@ -1,7 +1,7 @@
 #!/bin/sh
 # Takes the largest chip, a file of 200 MB, through its largest commit, a power cut and damage.
 set -eu
-trap 'rm -f chip pages' EXIT
+trap 'rm -f chip pages log' EXIT
 
 expect() {
   [ "$1" = "$2" ] || { echo "expected '$2', but got '$1'"; exit 1; }
@@ -33,3 +33,15 @@ code=0
 expect "$code" 5
 expect "$(head -n 1 err)" "gapring: the last commit is lost, since only part of it is left"
 expect "$(grep -c 'is damaged' err) $(grep -c =ff00 pages) $(grep -c = pages)" "2048 2048 30720"
+
+# A log of the largest commits that leave room for a mark, cut just after the entries of its second.
+rm chip
+"$PROGRAM" format chip --pages 32768 --page-size 4096 --journal 16384 --gap-every 1 --endurance 200000
+for _ in 1 2 3; do seq -s ' ' -f %.0f+1 4095; done > log
+code=0
+"$PROGRAM" play chip log --mark 0 --cut-after $((4 * 4096 * 4131 + 5)) 2> err || code=$?
+expect "$code $(cat err)" "3 gapring: line 2: the power was cut"
+expect "$("$PROGRAM" play chip log --mark 0)" "played 1 commit, skipped 2"
+expect "$("$PROGRAM" read chip 4095 | cut -c 1-21)" 4095=0000000000000003
+expect "$("$PROGRAM" forecast chip --log log --mark 0 --passes 2 | sed -n 1p)" \
+  "nothing wears out in 6 more commits"

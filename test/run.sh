@@ -48,3 +48,27 @@ wear: least 60, mean 365, most 41,084, of 100,000 tolerated"
 for _ in 1 2; do (for _ in $(seq 200); do "$PROGRAM" write added 0+1; done) & done
 wait
 expect "$("$PROGRAM" read added 0)" "0=$(printf %016x 400)"
+
+# Plays of one marked log, two at once and killed again and again, make each commit once.
+"$PROGRAM" format played --page-size 12
+seq -f '0+%.0f 1+1' 1200 > log
+for delay in 0.01 0.02 0.05; do
+  "$PROGRAM" play played log --mark 2 > /dev/null &
+  first=$!
+  "$PROGRAM" play played log --mark 2 > /dev/null &
+  sleep "$delay"
+  kill -9 "$first" $! 2> err || true
+  wait 2> err
+done
+"$PROGRAM" play played log --mark 2 > /dev/null &
+"$PROGRAM" play played log --mark 2 > /dev/null
+wait $!
+expect "$("$PROGRAM" play played log --mark 2)" "played 0 commits, skipped 1,200"
+expect "$("$PROGRAM" read played 0 1)" "$(printf '0=%016x00000000\n1=%016x00000000' 720600 1200)"
+
+# A log that's longer than the default chip's life.
+"$PROGRAM" format usual
+yes '0+1 1+1' | head -n 1000000 > log
+expect "$("$PROGRAM" forecast usual --log log --mark 9 | head -n 2)" "slot 9 wears out after 771,308 more commits
+that is 0 whole passes of the log"
+rm log

@@ -41,8 +41,25 @@ fn parse(word: [u8]) -> Change? {
   Change { page, action: :set(try codec.from_hex(value)) }
 }
 
+spec fn Change.fits(self, layout: Layout) -> Bool {
+  @page < layout.pages and match @action {
+    :set(contents) => contents.size <= layout.page_size
+    :add(_) => layout.page_size >= 8
+  }
+}
+
+pub spec fn is_well_formed(layout: Layout, changes: [Change]) -> Bool {
+  changes.size <= layout.largest_commit()
+    and (every change in changes { change.fits(layout) })
+    and every later in 0..changes.size {
+      every earlier in 0..later { changes[earlier].page != changes[later].page }
+    }
+}
+
 // Refuses a commit that's wrong whatever the pages hold.
 pub fn check(layout: Layout, changes: [Change]) {
+  claim succeeds == is_well_formed(layout, changes)
+
   store.check_commit(layout, changes.map(as_given))
   for change in changes {
     if change.action is :add(_) and layout.page_size < count_size {
@@ -59,9 +76,39 @@ fn as_given(change: Change) -> Page {
   }
 }
 
+spec fn overflows(before: [[u8]], change: Change) -> Bool {
+  change.action is :add(amount)
+    and change.page < before.size
+    and before[change.page].size >= 8
+    and big_endian(before[change.page][..8]) + amount >= 1 << 64
+}
+
+spec fn is_page_for(before: [[u8]], change: Change, page: Page) -> Bool {
+  page.number == change.page and change.page < before.size and match change.action {
+    :set(contents) => page.contents == contents
+    :add(amount) => is_sum(before[change.page], amount, page.contents)
+  }
+}
+
+spec fn is_sum(before: [u8], amount: Int, after: [u8]) -> Bool {
+  after.size == before.size >= 8
+    and big_endian(after[..8]) == big_endian(before[..8]) + amount
+    and after[8..] == before[8..]
+}
+
 // The pages to commit for changes that have passed `check`. No other commit may come between this
 // and theirs, or an addition could be lost.
 pub fn pages_for(changes: [Change], engine: Store) -> List<Page> {
+  spec is_ready = engine.is_sound() and is_well_formed(engine.counters.layout, changes)
+  claim if succeeds { result.size == changes.size }
+  claim if is_ready {
+    succeeds == every change in changes { not overflows(engine.contents(), change) }
+  }
+
+  claim if is_ready and succeeds {
+    every at in 0..changes.size { is_page_for(engine.contents(), changes[at], result[at]) }
+  }
+
   var pages = List<Page>()
   for change in changes {
     contents = match change.action {
@@ -79,6 +126,8 @@ pub fn pages_for(changes: [Change], engine: Store) -> List<Page> {
 // Returns none if the sum doesn't fit.
 pub fn with_added(take contents: List<u8>, amount: u64) -> List<u8>? {
   require contents.size >= count_size
+  claim (result is none) == (big_endian((old contents)[..8]) + amount >= 1 << 64)
+  claim if result is some(after) { is_sum(old contents, amount, after) }
 
   count = try contents.load_be64(0).checked_add(amount)
   contents.store_be64(0, count)

@@ -105,6 +105,7 @@ pub fn pages_for(changes: [Change], engine: Store) -> List<Page> {
     succeeds == every change in changes { not overflows(engine.contents(), change) }
   }
 
+  claim if is_ready and fails { fails BadChange(:overflow(_)) }
   claim if is_ready and succeeds {
     every at in 0..changes.size { is_page_for(engine.contents(), changes[at], result[at]) }
   }

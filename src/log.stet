@@ -12,6 +12,29 @@ const spacing = ascii_set(" \t")
 pub data Commit { line: Size, changes: List<Change>, mark: Mark }
 
 pub type Log { pub readonly commits: List<Commit>, pub readonly mark_page: Size? }
+  claim every at in 0..@commits.size { @commits[at].mark.count == at + 1 }
+
+// Whether the commit is right for this layout, and leaves room for the mark and doesn't name it.
+spec fn is_playable(layout: Layout, changes: [Change], mark_page: Size?) -> Bool {
+  change.is_well_formed(layout, changes)
+    and if mark_page is some(page) {
+      changes.size < layout.largest_commit() and every given in changes { given.page != page }
+    }
+}
+
+pub spec fn Log.fits(self, layout: Layout) -> Bool {
+  (if @mark_page is some(page) { page < layout.pages and layout.page_size >= 12 })
+    and every commit in @commits { is_playable(layout, commit.changes, @mark_page) }
+}
+
+// Whether these pages have the mark of just this many of the log's commits.
+pub spec fn Log.is_marked(self, layout: Layout, contents: [[u8]], count: Size) -> Bool {
+  @mark_page is some(page)
+    and page < contents.size
+    and count <= @commits.size
+    and contents[page]
+      == (if count == 0 { Mark {} } else { @commits[count - 1].mark }).bytes(layout)
+}
 
 // Leaves out a last line that has no ending.
 pub fn finished_lines(text: [u8]) -> [u8] {
@@ -21,6 +44,8 @@ pub fn finished_lines(text: [u8]) -> [u8] {
 
 // Fails on the first line that's wrong whatever the pages hold.
 pub fn Log.parse(text: [u8], layout: Layout, mark_page: Size? = none) -> Log {
+  claim if succeeds { result.mark_page == mark_page and result.fits(layout) }
+
   if mark_page is some(page) { mark.check_page(layout, page) }
 
   var commits = List<Commit>(), latest = Mark {}
@@ -52,6 +77,13 @@ fn checked_changes(words: [[u8]], layout: Layout, mark_page: Size?) -> List<Chan
 
 // How many of the commits the chip has had. Without a mark, it's taken to have had none.
 pub fn Log.played_on(self, engine: Store) -> Size {
+  spec layout = engine.counters.layout
+  claim if engine.is_sound() and @fits(layout) and @mark_page is not none {
+    every count: Size {
+      (succeeds and result == count) == @is_marked(layout, engine.contents(), count)
+    }
+  }
+
   page = @mark_page else return 0
   held = engine.read(page)
   count = held.load_be64(0)
@@ -69,6 +101,21 @@ fn Log.mark_after(self, count: Size) -> Mark {
 // The pages to write for one of the commits, if it's the chip's next. The mark is among them, so no
 // cut can leave the one without the other.
 pub fn Log.pages_for(self, at: Size, engine: Store) -> List<Page> {
+  spec layout = engine.counters.layout
+  claim if engine.is_sound() and @fits(layout) {
+    (succeeds and store.is_valid(layout, result)) or fails change.BadChange(:overflow(_))
+  }
+
+  claim if succeeds {
+    result[..@commits[at].changes.size] == change.pages_for(@commits[at].changes, engine)
+  }
+
+  claim if succeeds and @mark_page is some(number) {
+    result.size == @commits[at].changes.size + 1
+      and result[result.size - 1].number == number
+      and result[result.size - 1].contents == @commits[at].mark.bytes(layout)
+  }
+
   commit = @commits[at]
   var pages = change.pages_for(commit.changes, engine)
   if @mark_page is some(number) {

@@ -41,6 +41,8 @@ pub fn check_commit(layout: Layout, page: Size, changes: [Change]) {
 }
 
 pub fn Mark.after(self, changes: [Change]) -> Mark {
+  claim result.count == @count + 1
+
   var bytes = List<u8>()
   bytes.put_be16(u16(changes.size))
   for change in changes { put_change(edit bytes, change) }
@@ -63,8 +65,15 @@ fn put_change(edit bytes: List<u8>, change: Change) {
   }
 }
 
+pub spec fn Mark.bytes(self, layout: Layout) -> [u8] {
+  big_endian_bytes(@count, 8)
+    + big_endian_bytes(@checksum, 4)
+    + repeated_byte(0, max(layout.page_size - 12, 0))
+}
+
 pub fn Mark.contents(self, layout: Layout) -> List<u8> {
   require layout.page_size >= mark_size
+  claim result == @bytes(layout)
 
   var contents = List<u8>()
   contents.put_be64(u64(@count))

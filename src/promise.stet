@@ -1,9 +1,10 @@
-// The engine's promise about power cuts, as a test that's proved to pass on every input. What it
-// checks doesn't depend on soundness.stet, so a slip there can't weaken it. The command never calls
-// it.
+// The promises about power cuts, as tests that are proved to pass on every input. What they check
+// doesn't depend on soundness.stet, so a slip there can't weaken it. The command never calls them.
+import ./change { BadChange }
 import ./chip { Endurance }
 import ./counters { Counters }
 import ./layout { Layout }
+import ./log { Log }
 import ./record { Page }
 import ./recovery { State }
 import ./soundness
@@ -39,6 +40,47 @@ pub fn survives_every_cut(layout: Layout, endurance: Endurance, attempts: [Attem
   }
 
   true
+}
+
+// Plays a marked log on a new chip, and restarts it after each attempt at a commit. Only the mark
+// says which commit to try, and it has to be the first that hasn't happened.
+pub fn plays_each_commit_once(
+  layout: Layout,
+  endurance: Endurance,
+  log: Log,
+  cuts: [Size?],
+) -> Bool {
+  require cuts.size <= most_attempts
+  proved require log.fits(layout) and log.mark_page is not none
+  claim succeeds and result
+
+  var engine = new_store(layout, endurance), made: Size = 0
+  for at, cut_after in cuts {
+    invariant engine.is_sound() and not engine.is_interrupted
+    invariant engine.counters.layout == layout and engine.counters.writes <= 4096 * at
+    invariant log.is_marked(layout, engine.contents(), made)
+
+    if not resumes_at(log, engine, made) { return false }
+    if made == log.commits.size { break }
+
+    writes = engine.counters.writes
+    pages = log.pages_for(made, engine) catch BadChange(_) { break }  // A count would overflow.
+    is_done = commit_and_restart(edit engine, Attempt { pages, cut_after })
+    if is_done or engine.counters.writes != writes { made += 1 }
+  }
+
+  resumes_at(log, engine, made)
+}
+
+fn resumes_at(log: Log, engine: Store, count: Size) -> Bool {
+  spec layout = engine.counters.layout
+  claim if engine.is_sound()
+      and log.fits(layout)
+      and log.is_marked(layout, engine.contents(), count) {
+    succeeds and result
+  }
+
+  log.played_on(engine) == count
 }
 
 fn new_store(layout: Layout, endurance: Endurance) -> Store {

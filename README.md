@@ -9,6 +9,7 @@ Build it with `stet build`, and put tmp/main on your PATH as `gapring`.
 
     gapring format chip                  # 32 pages of 32 bytes, and 100,000 writes to a slot
     gapring write chip 8=c0ffee 9=01     # one commit, and short pages are padded with zeros
+    gapring write chip 10+1 11+300       # add to the count in each page's first 8 bytes
     gapring read chip 8 9
 
     gapring write chip 8=aa 9=bb --cut-after 150   # cut the power after 150 bytes: exits with 3
@@ -28,8 +29,31 @@ entry leave only part of the last commit, it says that the commit is lost, print
 slot still has what it held before, and exits with 5. Every other command refuses that chip, so write
 the pages to a new one.
 
+## A station's own log
+
+    gapring play chip day.log --mark 31            # prints: played 2 commits, skipped 0
+    gapring forecast chip --log day.log --mark 31  # play it over and over on a copy
+
+Each line of a log is one commit: changes as `write` takes them, between spaces or tabs. Lines end in LF
+or CRLF, and blank ones and those that begin with `#` are ignored. `play` checks the whole log first, and
+writes nothing if a line is wrong whatever the pages hold. A cut, wear, damage or a count that would reach
+2^64 stops it at the line that it names, and earlier commits stay. With nothing to play, it does what
+`recover` does. The whole log is held in memory, at about 130 bytes for a line of two additions.
+
+With `--mark PAGE`, each commit also writes that page, which counts the commits made (8 bytes) and has
+their checksum (4). So the same command can be repeated after a cut, or once the log has grown, and skips
+what's been played. The page counts toward each commit's size and wear, and no line may name it. `play`
+refuses a log that doesn't begin with the commits that were marked, and leaves a last line with no ending
+for the next run. To start a new log, clear the page: `gapring write chip 31=`.
+
+`forecast --log` plays the whole log, whatever the mark holds, until a commit is refused for wear or
+`--passes` are done. It prints how many more commits and whole passes the chip takes, and its wear then.
+
 ## What it doesn't protect you from
 
+- **Repeating an addition without a mark.** A `write` or a line that ends in a cut may still have
+  happened, so running it again may count it twice. Only `play --mark` is safe to repeat. It tells one
+  log from another by a 32-bit checksum, so it would miss about one edit in four billion.
 - **Cuts that come again and again.** Attempts that are cut go back to the same journal slot. So a
   station whose power fails at every start wears that slot out, and the chip then takes no more commits,
   however fresh its other slots are. 200 such cuts end a chip of endurance 200. It can still be read.
@@ -63,9 +87,10 @@ chip, but warns that it may wear out early, and names the pace that it would hav
 Each slot is 35 bytes longer than a page, for the journal's fields and a checksum.
 
 In src/, start with rotation.stet, plan.stet and recovery.stet. store.stet is the engine, chip.stet
-the simulated chip, and image.stet its file. promise.stet states the main proof as a short program.
-It rests on soundness.stet, which says what a chip is like after any cut, and on steps.stet, which
-shows that each write keeps it so.
+the simulated chip, and image.stet its file. change.stet, log.stet and mark.stet turn what the user
+writes into commits. promise.stet states the main proofs as short programs. They rest on
+soundness.stet, which says what a chip is like after any cut, and on steps.stet, which shows that each
+write keeps it so.
 
 ## What's proved
 
@@ -77,6 +102,16 @@ covers the calls that return: that a commit never panics is only tested.
   a plain list that has all of each commit or none of it, and all of each one that was reported as
   done. So moves change no page. This supposes that no slot is damaged, that bytes land in order, and
   that there are fewer than 68 billion commits.
+- **A mark says just which commits were made.** Play a marked log on a new chip, cut any commit at any
+  byte, and restart after each. The mark is always accepted, and counts just the commits that happened.
+  This supposes the same as above. That `play` then carries on from that count is only tested.
+- On a chip with no damage, a page is taken as a log's mark just when it has a count of that log's
+  commits, the checksum that was worked out for them, and then zeros. What goes into the checksum is
+  only tested.
+- On such a chip, an addition gives the exact sum and leaves the page's other bytes alone, and fails
+  just when the sum is 2^64 or more. Changes are refused beforehand just when they're wrong whatever
+  the pages hold. No commit of a log that passes its check is wrong in that way, names the mark or
+  leaves no room for it. Reading changes and lines from text is only tested.
 - Whatever the counters are, each page has one slot, which is neither the gap, another page's nor the
   journal's. A move changes the slot of just one place.
 - A whole plan is in a safe order: a commit's entries, then its pages to their own slots, then each
@@ -123,5 +158,9 @@ covers the calls that return: that a commit never panics is only tested.
   wears all slots alike, and that the report shows every write. The proofs would allow an engine that
   called every chip worn out. On small generated chips, that a busy page visits every slot before any
   wears out, where the wear of a round is at most half the endurance.
+- **Logs and overlapping runs.** That `play --mark` makes each commit once and in order, against a plain
+  model, as a log grows by any bytes and runs are cut, killed, overlap or meet a failing disk. That runs
+  which overlap lose no addition. That `forecast --log` gives the commits, the slot and the wear that
+  `play` then reaches, on small generated chips that a cut may have left unfinished.
 - The command line, the station, the forecast, that the records' bytes are as documented, and that an
   earlier build's file is still read.

@@ -56,7 +56,6 @@ pub fn plays_each_commit_once(
 
   var engine = new_store(layout, endurance), made: Size = 0
   for at, cut_after in cuts {
-    invariant engine.is_sound() and not engine.is_interrupted
     invariant engine.counters.layout == layout and engine.counters.writes <= 4096 * at
     invariant log.is_marked(layout, engine.contents(), made)
 

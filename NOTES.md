@@ -1,9 +1,14 @@
 # Notes
 
 ## Open questions about the spec
-1. Should `forecast --log --mark` leave out a last line with no ending, as `play --mark` does? The ticket
-   says that it plays the whole log, so it checks and plays that line too.
-2. Is a `#` after spaces or tabs a comment? The ticket says "beginning with `#`", so such a line is wrong.
+1. May `play --mark --if-changed` write the mark alone? The ticket says that a line with nothing left needs
+   no commit. But if a run ended on such lines unmarked, the next would play them again, over whatever was
+   written since, against rule 11. So a run that ends on them makes one commit of just the mark.
+2. How often is the log played? With `--mark --if-changed`, the wear depends on that, since each run may end
+   with such a commit. `forecast` takes each pass to be one run of `play`.
+3. Should a request with nothing left succeed if it names a page of a commit that a cut left only partly in
+   its own slots, and wear keeps that from being finished? One damaged journal entry could then lose what
+   was reported as done, against rule 2. So it exits with 4.
 
 ## Rules that must always hold
 1. After a power cut at any byte, every page is in exactly one slot, and no two pages share one.
@@ -23,6 +28,8 @@
     killed, repeated or run twice at once.
 12. No addition that was reported as done is lost, even when runs overlap.
 13. `forecast --log` gives exactly how many commits the chip would really take.
+14. With `--if-changed`, a change that alters nothing is never written.
+15. A change that alters its page is never left out.
 
 ## Other rules that a user would notice
 - Only the user's pages count toward a move, and not the engine's own journal entries and copies. A
@@ -57,14 +64,25 @@
   until it ends. `play` reads its log once its turn has come.
 - `station` keeps the faults that it committed before a cut or wear stopped it, but doesn't print them.
 - A commit that's wrong whatever the pages hold exits with 2, even if it also adds to a damaged page.
-  Otherwise, the first addition that fails decides the exit code. Adding 0 still writes the page.
+  Otherwise, the first addition that fails decides the exit code. Without `--if-changed`, adding 0
+  still writes the page.
+- With `--if-changed`, a `write` or a line with nothing left still finishes what a cut left undone, so
+  `--cut-after` can stop it. If wear keeps it from that, it succeeds, except as in question 3.
+- With `--mark --if-changed`, a line with nothing left is marked by the run's next commit. If it's the
+  log's last line, it commits the mark alone, and a cut or wear stops it like any other line.
+- If damage, an overflow or wear stops such a run, it first marks the lines before the one that it names,
+  unless the chip is too worn. Lines that a cut, a kill, a disk error or wear leaves unmarked have written
+  nothing. The next run plays them, against the pages as they are then.
 - A line is checked by itself, so an overflow that earlier lines make certain only stops the run when
   its turn comes. Lines that the mark skips are checked too, and the first wrong line is the one named.
-- A comment may hold any bytes. A CR only counts as part of a line's ending, just before its LF.
+- A comment may hold any bytes. A `#` after spaces or tabs doesn't begin one, so that line is wrong.
+- A CR only counts as part of a line's ending, just before its LF.
 - For the mark, two commits are the same if they have the same changes in the same order. The case of
-  hex digits, zeros before a number and zeros at the end of a page's contents may differ.
+  hex digits, zeros before a number and zeros at the end of a page's contents may differ. Changes
+  that are left out count too, so runs with and without `--if-changed` can share a mark.
 - The rest of the mark's page is zeros, and a page with anything else there isn't a mark.
-- With `--mark`, `play` says "unfinished line" of any bytes after the last LF, even a comment.
+- With `--mark`, `play` and `forecast` leave out any bytes after the last LF, even a comment, and say
+  "unfinished line".
 - A cut or wear that stops `play` as it finishes an earlier run's commit names the line that's next.
 - The upper limits on pages, the journal and endurance come from the widths of the fields on the chip.
   A page holds at most 4,096 bytes, since a whole chip is read into memory.

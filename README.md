@@ -48,6 +48,7 @@ for the next run. To start a new log, clear the page: `gapring write chip 31=`.
 
 `forecast --log` plays the whole log, whatever the mark holds, until a commit is refused for wear or
 `--passes` are done. It prints how many more commits and whole passes the chip takes, and its wear then.
+With `--mark`, it leaves out a last line with no ending, as `play` does.
 
 ## What it doesn't protect you from
 

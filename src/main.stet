@@ -98,17 +98,23 @@ fn write(path: Path, words: [Text], power: Power) {
   chip.commit(change.pages_for(changes, chip.engine))
 }
 
+const unfinished_warning =
+  "gapring: the log ends with an unfinished line, which is left for the next run"
+
+// A marked log may still be being written.
+fn playable_lines(text: [u8], mark: Size?) -> [u8] {
+  if mark is none { text } else { finished_lines(text) }
+}
+
 fn play(path: Path, log_path: Path, options: Play) {
   // The chip is locked first. A log that was read before waiting for another run could be shorter
   // than the one that that run has marked.
   var chip = Image.open(path)
   text = io.read(log_path)
-  lines = if options.mark is none { text[..] } else { finished_lines(text) }
+  lines = playable_lines(text, options.mark)
   log = Log.parse(lines, chip.engine.layout(), options.mark)
   skipped = log.played_on(chip.engine)
-  if lines.size < text.size {
-    io.print_error("gapring: the log ends with an unfinished line, which is left for the next run")
-  }
+  if lines.size < text.size { io.print_error(unfinished_warning) }
 
   chip.cut_power_after(options.cut_after)
   if skipped == log.commits.size { finish(edit chip) }
@@ -173,7 +179,10 @@ fn run_station(path: Path, shift: Shift) {
 fn run_forecast(path: Path, outlook: Outlook) {
   engine = image.snapshot(path)
   if outlook.log is some(file) {
-    log = Log.parse(io.read(file.path()), engine.layout(), outlook.mark)
+    text = io.read(file.path())
+    lines = playable_lines(text, outlook.mark)
+    log = Log.parse(lines, engine.layout(), outlook.mark)
+    if lines.size < text.size { io.print_error(unfinished_warning) }
     io.write_stdout(forecast_log(engine, log, outlook.passes))
   } else {
     (kinds, seed) = (outlook.kinds else default_kinds, outlook.seed else default_seed)

@@ -690,11 +690,31 @@ test "a log's forecast stops after its passes, and leaves the chip alone" with s
     expect printed("forecast chip --log log --passes 0")
       .starts_with("nothing wears out in 0 more commits\nthat is 0 whole passes of the log\n")
 
-    // The whole log includes a last line with no ending.
-    write_file("log", "0+1\n1+1")
+    write_file("log", "0+1\n1+1\n")
     expect printed("forecast chip --log log --mark 4 --passes 616")
       .starts_with("nothing wears out in 1,232 more commits\nthat is 616 whole passes of the log\n")
     expect read_file_bytes("chip") == before
+  })
+}
+
+test "a log's forecast leaves out an unfinished line just when it has a mark" with scenarios {
+  last = each("1+1", "1+", "# Tues")
+  with_wide_chip(() => {
+    write_file("log", "0+1\n")
+    finished = printed("forecast chip --log log --mark 4 --passes 9")
+    write_file("log", "0+1\n{last}")
+    expect run_command("forecast chip --log log --mark 4 --passes 9")
+      == CommandResult { stdout: finished, stderr: unfinished_line }
+
+    write_file("log", last)
+    expect run_command("forecast chip --log log --mark 4") == CommandResult {
+      exit_code: 2,
+      stderr: unfinished_line + "gapring: the log has no commits\n",
+    }
+
+    write_file("log", "0+1\n1+1")
+    expect printed("forecast chip --log log --passes 9")
+      .starts_with("nothing wears out in 18 more commits\n")
   })
 }
 

@@ -2,7 +2,7 @@
 import codec
 import ./layout { Layout }
 import ./record { Page }
-import ./store { Store }
+import ./store { DamagedPage, Store }
 
 // A page's count is a big-endian number in its first bytes.
 pub const count_size = 8
@@ -122,6 +122,27 @@ pub fn pages_for(changes: [Change], engine: Store) -> List<Page> {
   }
 
   pages
+}
+
+// Leaves out each page that already reads as it would once written.
+pub fn without_unchanged(pages: [Page], engine: Store) -> List<Page> {
+  var altered = List<Page>()
+  for page in pages {
+    if not is_unchanged(page, engine) { altered.push(page) }
+  }
+
+  altered
+}
+
+fn is_unchanged(page: Page, engine: Store) -> Bool {
+  held = engine.read(page.number) catch DamagedPage(_) { return false }
+  held.starts_with(page.contents) and held[page.contents.size..].all(byte => byte == 0)
+}
+
+// Changes that were all left out can't be reported as done while this is so, since one damaged
+// journal entry could still take back what their pages read as.
+pub fn names_unfinished(changes: [Change], engine: Store) -> Bool {
+  changes.any(change => engine.is_unfinished(change.page))
 }
 
 // Returns none if the sum doesn't fit.

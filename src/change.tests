@@ -27,3 +27,15 @@ test "only an addition needs a page of 8 bytes" {
   expect check(Layout { ..small, page_size: 7 }, parse_all(["0=01"])) succeeds
   expect check(Layout { ..small, page_size: 7 }, parse_all(["0=01", "1+0"])) fails :no_count(1)
 }
+
+test "a page is left out just when it has the same bytes once it's padded" {
+  var engine = new_store(small)
+  commit(edit engine, [page(1, [0, 7, 0, 9])])
+  same = each("1=00070009", "1=0007000900", "1=000700090000000000", "1+0", "0=", "0=00", "0+0")
+  expect without_unchanged(pages_for(parse_all([same.bytes]), engine), engine).is_empty()
+
+  for other in ["1=", "1=0007", "1=000700", "1=00070008", "1=000700090000000001", "1+1", "0=0001"] {
+    pages = pages_for(parse_all([other.bytes]), engine)
+    expect without_unchanged(pages, engine) == pages
+  }
+}

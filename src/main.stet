@@ -19,7 +19,7 @@ import ./trouble { Complaint, Trouble, explained }
 type Command =
   | format(chip: cli.File, Format)  // make a new chip, whose pages are zeros
   // commit each PAGE=HEX or PAGE+N, all or nothing
-  | write(chip: cli.File, changes: Changes, Power)
+  | write(chip: cli.File, changes: Changes, Write)
   | play(chip: cli.File, log: cli.File, Play)  // commit each line of the log, as write would
   | read(chip: cli.File, pages: List<Size>)  // print these pages, or all, as PAGE=HEX
   | recover(chip: cli.File, Power)  // finish what a power cut left undone
@@ -40,6 +40,11 @@ data Format {
 }
 
 data Power {
+  cut_after: Size?,  // cut the power once this many bytes have reached the chip
+}
+
+data Write {
+  if_changed: Bool,  // leave out each change that would leave its page as it is
   cut_after: Size?,  // cut the power once this many bytes have reached the chip
 }
 
@@ -71,6 +76,7 @@ data Outlook {
     log is not none or (mark is none and passes is none), "--mark and --passes need --log"
 
 Command is cli.Cli
+Write is cli.Cli { cut_after as "--cut-after BYTES" }
 Play is cli.Cli { mark as "--mark PAGE", cut_after as "--cut-after BYTES" }
 Shift is cli.Cli { cut_after as "--cut-after BYTES" }
 Outlook is cli.Cli { log as "--log LOG", mark as "--mark PAGE" }
@@ -90,12 +96,21 @@ fn format(path: Path, options: Format) {
   }
 }
 
-fn write(path: Path, words: [Text], power: Power) {
+fn write(path: Path, words: [Text], options: Write) {
   changes = change.parse_all(words.map(word => word.bytes))
   var chip = Image.open(path)
   change.check(chip.engine.layout(), changes)
-  chip.cut_power_after(power.cut_after)
-  chip.commit(change.pages_for(changes, chip.engine))
+  chip.cut_power_after(options.cut_after)
+
+  var pages = change.pages_for(changes, chip.engine)
+  if options.if_changed { pages = change.without_unchanged(pages, chip.engine) }
+  if pages.is_empty() {
+    finish(edit chip) catch Complaint(worn) {
+      if change.names_unfinished(changes, chip.engine) { fail worn }
+    }
+  } else {
+    chip.commit(pages)
+  }
 }
 
 const unfinished_warning =
@@ -193,7 +208,7 @@ fn run_forecast(path: Path, outlook: Outlook) {
 fn run(command: Command) -> u8 {
   match command {
     :format(chip, options) => format(chip.path(), options)
-    :write(chip, changes, power) => write(chip.path(), changes, power)
+    :write(chip, changes, options) => write(chip.path(), changes, options)
     :play(chip, log, options) => play(chip.path(), log.path(), options)
     :read(chip, pages) => return read(chip.path(), pages)
     :recover(chip, power) => recover(chip.path(), power)

@@ -760,3 +760,92 @@ test "a forecast is of the station or of a log, and not of both" with scenarios 
       == printed("forecast chip --faults 99 --kinds 3 --seed 1")
   })
 }
+
+fn chip_bytes() -> List<u8> { read_file_bytes("chip") else panic("it was just made") }
+
+test "with --if-changed, write commits just the changes that remain, in their order"
+    with scenarios {
+  with_wide_chip(() => {
+    _ = printed("write chip 1=ab 2+7")
+    write_file("twin", chip_bytes())
+    expect printed("write chip 3=01 1=AB00 0+1 --if-changed") == ""
+    expect printed("write chip 2+0 4= 1=ab --if-changed --cut-after 0") == ""
+    _ = printed("write twin 3=01 0+1")
+    expect read_file_bytes("twin") == chip_bytes()
+
+    _ = printed("write chip 1=ab 2+0")
+    expect printed("report chip").contains("after 6 writes")
+  })
+}
+
+test "with --if-changed, a request is checked as it's given" with scenarios {
+  with_chip(() => {
+    before = chip_bytes()
+    for changes in ["0= 1= 2=", "0= 0=01", "0+0 0+0", "3=", "0=000000000000000000"] {
+      outcome = run_command("write chip {changes} --if-changed")
+      expect outcome.exit_code == 2 and outcome == run_command("write chip {changes}")
+    }
+
+    expect run_command("recover chip --if-changed").exit_code == 2
+    expect chip_bytes() == before
+
+    _ = printed("format narrow --page-size 7")
+    expect run_command("write narrow 1+0 --if-changed")
+      == failure(2, "page 1 is too small for a count, which takes 8 bytes")
+  })
+}
+
+test "a damaged page never counts as unchanged" with scenarios {
+  with_chip(() => {
+    damage_slot(0)
+    before = chip_bytes()
+    expect run_command("write chip 1=01 0+0 --if-changed") == failure(5, "page 0 is damaged")
+    expect chip_bytes() == before
+    expect printed("write chip 0= --if-changed") == ""
+    expect printed("read chip 0") == "0=0000000000000000\n"
+  })
+}
+
+// The cuts come after the entries, after the first page, and in the first move.
+test "a write with nothing left still finishes what a cut left undone" with scenarios {
+  bytes = each(86, 129, 180)
+  with_chip(() => {
+    expect run_command("write chip 0=aa 1=bb --cut-after {bytes}").exit_code == 3
+    write_file("twin", chip_bytes())
+    expect run_command("write chip 0=aa 1=bb --if-changed --cut-after 0").exit_code == 3
+    expect printed("write chip 0=aa 1=bb --if-changed") == ""
+    _ = printed("recover twin")
+    expect read_file_bytes("twin") == chip_bytes()
+  })
+}
+
+// Makes a chip whose slots are 36 bytes and take one write each, and cuts its first commit.
+fn cut_frail_chip(bytes: Int) {
+  expect_warning("format chip --pages 3 --page-size 1 --journal 8 --endurance 1")
+  expect run_command("write chip 0=aa 1=bb --cut-after {bytes}").exit_code == 3
+  expect run_command("recover chip").exit_code == 4
+}
+
+test "wear doesn't refuse a write with nothing left" with scenarios {
+  scenarios.run(main, autostart: false, () => {
+    cut_frail_chip(150)  // Both pages are in their own slots, and a move waits for a worn one.
+    before = chip_bytes()
+    expect printed("write chip 0=aa 1=bb --if-changed") == ""
+    expect run_command("write chip 0=aa 2=cc --if-changed").exit_code == 4
+    expect chip_bytes() == before
+  })
+}
+
+test "a commit that can't be finished isn't reported as done for being unchanged" with scenarios {
+  scenarios.run(main, autostart: false, () => {
+    cut_frail_chip(110)  // Page 0 is in its own slot, and page 1's is torn.
+    before = chip_bytes()
+    for changes in ["0=aa", "2= 1=bb"] {
+      expect run_command("write chip {changes} --if-changed")
+        == failure(4, "slot 1 is worn out, so what the cut left can't be finished")
+    }
+
+    expect printed("write chip 2= --if-changed") == ""
+    expect chip_bytes() == before
+  })
+}

@@ -176,6 +176,14 @@ pub fn Store.read(self, number: Size) -> List<u8> {
   page.contents
 }
 
+// Whether this page is of a commit that isn't yet all in its own slots.
+pub fn Store.is_unfinished(self, number: Size) -> Bool {
+  if @stranded.is_empty() { return false }
+  own = page_record(@layout(), @chip, @counters.page_slot(number), number)
+  @stranded.any(page => page.number == number)
+    or (own is :page(_, version) and version == @counters.writes)
+}
+
 // What can be read of a chip, even if only part of its last commit is left. That commit is then
 // taken as undone. The engine is kept private, since its next commit would adopt the pages that the
 // lost one wrote.

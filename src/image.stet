@@ -9,6 +9,7 @@ import crc
 import io
 import ./chip { Chip, Endurance, Slot }
 import ./layout { Interval, JournalSize, Layout, PageCount, PageSize }
+import ./player { Player }
 import ./record { Page }
 import ./store { Store }
 
@@ -71,6 +72,10 @@ pub fn Image.cut_power_after(edit self, bytes: Size?) { @engine.cut_power_after(
 
 pub fn Image.commit(edit self, pages: [Page]) {
   @engine.commit(pages, (chip, slots) => save(@file, chip, slots))
+}
+
+pub fn Image.play(edit self, player: Player, at: Size) {
+  player.play(at, edit @engine, (chip, slots) => save(@file, chip, slots))
 }
 
 fn save(file: io.File, chip: Chip, slots: [Size]) {

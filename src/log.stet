@@ -100,17 +100,20 @@ fn Log.mark_after(self, count: Size) -> Mark {
 
 // The pages to write for one of the commits, if it's the chip's next. The mark is among them, so no
 // cut can leave the one without the other.
-pub fn Log.pages_for(self, at: Size, engine: Store) -> List<Page> {
+//
+// If every change is left out, there are none, and a later commit's mark counts this one too. But
+// the last commit has no later one, and the next run mustn't play it again, so it keeps its mark.
+pub fn Log.pages_for(self, at: Size, engine: Store, if_changed: Bool = false) -> List<Page> {
   spec layout = engine.counters.layout
   claim if engine.is_sound() and @fits(layout) {
     (succeeds and store.is_valid(layout, result)) or fails change.BadChange(:overflow(_))
   }
 
-  claim if succeeds {
+  claim if succeeds and not if_changed {
     result[..@commits[at].changes.size] == change.pages_for(@commits[at].changes, engine)
   }
 
-  claim if succeeds and @mark_page is some(number) {
+  claim if succeeds and not if_changed and @mark_page is some(number) {
     result.size == @commits[at].changes.size + 1
       and result[result.size - 1].number == number
       and result[result.size - 1].contents == @commits[at].mark.bytes(layout)
@@ -118,6 +121,11 @@ pub fn Log.pages_for(self, at: Size, engine: Store) -> List<Page> {
 
   commit = @commits[at]
   var pages = change.pages_for(commit.changes, engine)
+  if if_changed {
+    pages = change.without_unchanged(pages, engine)
+    if pages.is_empty() and at + 1 < @commits.size { return [] }
+  }
+
   if @mark_page is some(number) {
     pages.push(Page { number, contents: commit.mark.contents(engine.layout()) })
   }

@@ -10,6 +10,7 @@ import ./image { BadImage, Image, Loaded }
 import ./layout { Interval, JournalSize, Layout, PageCount, PageSize }
 import ./log { Log, finished_lines }
 import ./pace
+import ./player { Player }
 import ./report
 import ./station { Kinds, Station }
 import ./store { DamagedPage, Salvage, WornOut }
@@ -50,6 +51,7 @@ data Write {
 
 data Play {
   mark: Size?,       // remember in this page what's been played, and skip that next time
+  if_changed: Bool,  // leave out each change that would leave its page as it is
   cut_after: Size?,  // cut the power once this many bytes have reached the chip
 }
 
@@ -133,8 +135,9 @@ fn play(path: Path, log_path: Path, options: Play) {
 
   chip.cut_power_after(options.cut_after)
   if skipped == log.commits.size { finish(edit chip) }
+  player = Player.new(log, options.if_changed)
   for at in skipped..log.commits.size {
-    explained(() => chip.commit(log.pages_for(at, chip.engine)), line: log.commits[at].line)
+    explained(() => chip.play(player, at), line: log.commits[at].line)
   }
 
   played = log.commits.size - skipped

@@ -849,3 +849,65 @@ test "a commit that can't be finished isn't reported as done for being unchanged
     expect chip_bytes() == before
   })
 }
+
+test "with --if-changed, play leaves the file that a write of each line would" with scenarios {
+  with_wide_chip(() => {
+    write_file("twin", chip_bytes())
+    lines: List<Text> = ["0= 1+0", "0=01 1=05 2+0", "0=01 1=05", "2+1 1=0500 0=02", "0=01", "0=01"]
+    write_file("log", lines.join("\n"))
+    expect printed("play chip log --if-changed") == "played 6 commits, skipped 0\n"
+    for changes in lines { _ = printed("write twin {changes} --if-changed") }
+    expect read_file_bytes("twin") == chip_bytes()
+    expect printed("report chip").contains("after 5 writes")
+
+    write_file("log", "0=01\n0=01 1=05 3= 4=\n")
+    expect run_command("play chip log --if-changed")
+      == failure(2, "line 2: too many pages for one commit, which holds 3")
+  })
+}
+
+test "a line with nothing left is marked by the next commit" with scenarios {
+  with_wide_chip(() => {
+    write_file("twin", chip_bytes())
+    write_file("log", "0= 1+0\n".repeat(50) + "0= 1+1\n")
+    expect printed("play chip log --mark 4 --if-changed") == "played 51 commits, skipped 0\n"
+    _ = printed("write twin 1+1 {printed("read chip 4").trim()}")
+    expect printed("play chip log --mark 4") == "played 0 commits, skipped 51\n"
+    expect read_file_bytes("twin") == chip_bytes()
+  })
+}
+
+test "a log's last lines aren't played again for having had nothing left" with scenarios {
+  with_wide_chip(() => {
+    write_file("log", "0=01\n0=01\n0=01\n")
+    expect printed("play chip log --mark 4 --if-changed") == "played 3 commits, skipped 0\n"
+    expect printed("report chip").contains("after 3 writes")
+
+    _ = printed("write chip 0=02")
+    before = chip_bytes()
+    expect printed("play chip log --mark 4 --if-changed") == "played 0 commits, skipped 3\n"
+    expect chip_bytes() == before
+  })
+}
+
+test "a line with nothing left finishes what a cut left undone" with scenarios {
+  with_chip(() => {
+    expect run_command("write chip 0=aa 1=bb --cut-after 86").exit_code == 3
+    write_file("twin", chip_bytes())
+    write_file("log", "0=aa 1=bb\n")
+    expect printed("play chip log --if-changed") == "played 1 commit, skipped 0\n"
+    _ = printed("recover twin")
+    expect read_file_bytes("twin") == chip_bytes()
+  })
+}
+
+test "wear only stops a line with nothing left if it names an unfinished commit" with scenarios {
+  scenarios.run(main, autostart: false, () => {
+    cut_frail_chip(110)
+    write_file("log", "2=\n")
+    expect printed("play chip log --if-changed") == "played 1 commit, skipped 0\n"
+    write_file("log", "2=\n0=aa\n")
+    expect run_command("play chip log --if-changed")
+      == failure(4, "line 2: slot 1 is worn out, so the commit wasn't made")
+  })
+}

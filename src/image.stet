@@ -74,7 +74,7 @@ pub fn Image.commit(edit self, pages: [Page]) {
   @engine.commit(pages, (chip, slots) => save(@file, chip, slots))
 }
 
-pub fn Image.play(edit self, player: Player, at: Size) {
+pub fn Image.play(edit self, edit player: Player, at: Size) {
   player.play(at, edit @engine, (chip, slots) => save(@file, chip, slots))
 }
 

@@ -98,6 +98,11 @@ fn Log.mark_after(self, count: Size) -> Mark {
   if count == 0 { Mark {} } else { @commits[count - 1].mark }
 }
 
+// The page that marks this many commits, unless the log has no mark.
+pub fn Log.mark_page_after(self, count: Size, layout: Layout) -> Page? {
+  Page { number: try @mark_page, contents: @mark_after(count).contents(layout) }
+}
+
 // The pages to write for one of the commits, if it's the chip's next. The mark is among them, so no
 // cut can leave the one without the other.
 //
@@ -119,16 +124,12 @@ pub fn Log.pages_for(self, at: Size, engine: Store, if_changed: Bool = false) ->
       and result[result.size - 1].contents == @commits[at].mark.bytes(layout)
   }
 
-  commit = @commits[at]
-  var pages = change.pages_for(commit.changes, engine)
+  var pages = change.pages_for(@commits[at].changes, engine)
   if if_changed {
     pages = change.without_unchanged(pages, engine)
     if pages.is_empty() and at + 1 < @commits.size { return [] }
   }
 
-  if @mark_page is some(number) {
-    pages.push(Page { number, contents: commit.mark.contents(engine.layout()) })
-  }
-
+  if @mark_page_after(at + 1, engine.layout()) is some(page) { pages.push(page) }
   pages
 }

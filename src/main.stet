@@ -135,9 +135,9 @@ fn play(path: Path, log_path: Path, options: Play) {
 
   chip.cut_power_after(options.cut_after)
   if skipped == log.commits.size { finish(edit chip) }
-  player = Player.new(log, options.if_changed)
+  var player = Player.new(log, options.if_changed)
   for at in skipped..log.commits.size {
-    explained(() => chip.play(player, at), line: log.commits[at].line)
+    explained(() => chip.play(edit player, at), line: log.commits[at].line)
   }
 
   played = log.commits.size - skipped

@@ -911,3 +911,37 @@ test "wear only stops a line with nothing left if it names an unfinished commit"
       == failure(4, "line 2: slot 1 is worn out, so the commit wasn't made")
   })
 }
+
+test "a run that damage or an overflow stops marks the lines that had nothing left" with scenarios {
+  (last, exit_code) = each(("2+0", 5), ("1+18446744073709551615", 2))
+  with_wide_chip(() => {
+    var bytes = chip_bytes()
+    bytes[32 + 2 * 51 + 18] ^= 1
+    write_file("chip", bytes)
+    write_file("log", "0=01 1+1\n0=01\n{last}\n")
+    outcome = run_command("play chip log --mark 4 --if-changed")
+    expect outcome.exit_code == exit_code and outcome.stderr.starts_with("gapring: line 3: ")
+
+    before = chip_bytes()
+    expect run_command("play chip log --mark 4 --if-changed") == outcome
+    expect chip_bytes() == before
+
+    _ = printed("write chip 0=02 1= 2=")
+    expect printed("play chip log --mark 4 --if-changed") == "played 1 commit, skipped 2\n"
+    expect printed("read chip 0") == "0=020000000000000000000000\n"
+  })
+}
+
+// Each slot takes one write, so the first command wears out page 0's, and a play the mark's too.
+test "a run that wear stops marks those lines too, if the chip can take that" with scenarios {
+  (first, count) = each(("write chip 0=02", 2), ("play chip first --mark 4", 1))
+  scenarios.run(main, autostart: false, () => {
+    expect_warning("format chip --page-size 12 --gap-every 16 --endurance 1", ": try --gap-every 1")
+    write_file("first", "0=02\n")
+    write_file("log", "0=02\n0=02\n0=03\n")
+    _ = printed(first)
+    expect run_command("play chip log --mark 4 --if-changed")
+      == failure(4, "line 3: slot 0 is worn out, so the commit wasn't made")
+    expect printed("read chip 4").starts_with("4={count.hex(16)}")
+  })
+}

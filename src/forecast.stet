@@ -1,6 +1,6 @@
 // How long a chip will last under the station's faults, or under a log's commits.
 import ./log { Log }
-import ./record { Page }
+import ./player { Player }
 import ./report
 import ./station { Kinds, Station }
 import ./store { Store, WornOut }
@@ -28,19 +28,18 @@ fn describe(engine: Store, outcome: Str, faults: Int) -> Text {
 }
 
 // Plays the whole log over and over on a chip that's only in memory, whatever its mark holds, until
-// it wears out or `limit` passes are done.
-pub fn forecast_log(take engine: Store, log: Log, limit: Size?) -> Text {
+// it wears out or `limit` passes are done. Each pass is one run of `play`.
+pub fn forecast_log(take engine: Store, log: Log, limit: Size?, if_changed: Bool) -> Text {
   if log.commits.is_empty() {
     fail Complaint { trouble: :request, message: "the log has no commits" }
   }
 
   var passes = 0, commits = 0
   while passes != limit {
+    var player = Player.new(log, if_changed)
     for at in 0..log.commits.size {
-      worn = explained(
-        () => commit_unless_worn(edit engine, log.pages_for(at, engine)),
-        line: log.commits[at].line,
-      )
+      worn =
+        explained(() => play_unless_worn(edit player, at, edit engine), line: log.commits[at].line)
 
       if worn is some(slot) {
         return describe_passes(engine, "slot {slot} wears out after", commits, passes)
@@ -56,8 +55,8 @@ pub fn forecast_log(take engine: Store, log: Log, limit: Size?) -> Text {
 }
 
 // Returns the slot that's too worn, if the commit is refused for wear.
-fn commit_unless_worn(edit engine: Store, pages: [Page]) -> Size? {
-  engine.commit(pages, (_, _) => {}) catch WornOut(worn) { return worn.slot }
+fn play_unless_worn(edit player: Player, at: Size, edit engine: Store) -> Size? {
+  player.play(at, edit engine, (_, _) => {}) catch WornOut(worn) { return worn.slot }
   none
 }
 

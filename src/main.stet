@@ -66,16 +66,19 @@ data Shift {
 }
 
 data Outlook {
-  faults: Size?,   // stop after this many faults
-  kinds: Kinds?,   // how many fault counters there are, besides the total (3 by default)
-  seed: Int?,      // picks each fault's kind (1 by default)
-  log: cli.File?,  // play this log over and over, in place of the station
-  mark: Size?,     // with --log: write this page in each commit too, as play does
-  passes: Size?,   // with --log: stop after playing it this many times
+  faults: Size?,     // stop after this many faults
+  kinds: Kinds?,     // how many fault counters there are, besides the total (3 by default)
+  seed: Int?,        // picks each fault's kind (1 by default)
+  log: cli.File?,    // play this log over and over, in place of the station
+  mark: Size?,       // with --log: write this page in each commit too, as play does
+  passes: Size?,     // with --log: stop after playing it this many times
+  if_changed: Bool,  // with --log and --passes: leave out changes as play does
 }
   where log is none or (faults is none and kinds is none and seed is none),
     "--log can't be used with --faults, --kinds or --seed",
-    log is not none or (mark is none and passes is none), "--mark and --passes need --log"
+    log is not none or (mark is none and passes is none), "--mark and --passes need --log",
+    not if_changed or (log is not none and passes is not none),
+    "--if-changed needs --log and --passes, since the chip may never wear out"
 
 Command is cli.Cli
 Write is cli.Cli { cut_after as "--cut-after BYTES" }
@@ -201,7 +204,7 @@ fn run_forecast(path: Path, outlook: Outlook) {
     lines = playable_lines(text, outlook.mark)
     log = Log.parse(lines, engine.layout(), outlook.mark)
     if lines.size < text.size { io.print_error(unfinished_warning) }
-    io.write_stdout(forecast_log(engine, log, outlook.passes))
+    io.write_stdout(forecast_log(engine, log, outlook.passes, outlook.if_changed))
   } else {
     (kinds, seed) = (outlook.kinds else default_kinds, outlook.seed else default_seed)
     io.write_stdout(forecast(engine, kinds, seed, outlook.faults))

@@ -1,7 +1,9 @@
 // The rules that must hold of additions and logs, tried through the real main on a simulated
 // machine, against a plain model.
 import sim
-import server/scenarios { check_concurrent, power_loss, run_command, write_file }
+import server/scenarios {
+  CommandResult, check_concurrent, power_loss, read_file_bytes, run_command, write_file,
+}
 import ./main as gapring
 
 fn printed(command: Str) -> Text {
@@ -65,6 +67,10 @@ test "each commit is made once and in order, however the log grows and play is c
   runs: List<Run>,
 ) with scenarios {
   set_time_limit(120s)
+  check_growing_log(pace, lines, runs, "--mark 3")
+}
+
+fn check_growing_log(pace: Pace, lines: [Line], runs: [Run], options: Str) {
   whole = log_of(lines)
   with_chip("--gap-every {pace}", () => {
     var size = 0, count = 0
@@ -72,7 +78,7 @@ test "each commit is made once and in order, however the log grows and play is c
       size += Int(run.growth) % 64
       text = whole.first_bytes(size)
       write_file("log", text)
-      outcome = run_command("play chip log --mark 3 --cut-after {Int(run.cut) * 37 % 1000}")
+      outcome = run_command("play chip log {options} --cut-after {Int(run.cut) * 37 % 1000}")
       before = replace(edit count, marked_count(lines))
       expect before <= count <= text.count("\n")
       if outcome.exit_code == 3 { continue }
@@ -81,7 +87,7 @@ test "each commit is made once and in order, however the log grows and play is c
     }
 
     write_file("log", whole)
-    expect printed("play chip log --mark 3").ends_with(", skipped {count.with_commas()}\n")
+    expect printed("play chip log {options}").ends_with(", skipped {count.with_commas()}\n")
     expect marked_count(lines) == lines.size
   })
 }
@@ -163,14 +169,150 @@ test "a log's forecast is just what the chip then takes" (
 
     // A commit takes two writes or more, so 17 slots can't last for this many passes.
     write_file("log", log_of(lines).repeat(9 * endurance))
-    outcome = run_command("play chip log{mark}")
-    expect outcome.exit_code == 4
-    [_, "line", line, "slot", slot, ..] =
-      outcome.stderr.words().list() else panic("{outcome.stderr}")
-    made = (line.trim_suffix(":").to_int() else panic("a line has a number")) - 1
-    wear = printed("report chip").lines().last() else panic("a report has lines")
-    expect predicted
-      == "slot {slot} wears out after {made.with_noun("more commit")}\n"
-        + "that is {(made / lines.size).with_noun("whole pass", "whole passes")} of the log\n{wear}\n"
+    (line, slot) = worn_line_and_slot(run_command("play chip log{mark}"))
+    expect predicted == forecast_of("slot {slot} wears out after", line - 1, lines)
+  })
+}
+
+fn worn_line_and_slot(outcome: CommandResult) -> (Int, Text) {
+  expect outcome.exit_code == 4
+  [_, "line", line, "slot", slot, ..] = outcome.stderr.words().list() else panic("{outcome.stderr}")
+  (line.trim_suffix(":").to_int() else panic("a line has a number"), "{slot}")
+}
+
+// What a forecast should have said of a chip that has now taken this many of the log's commits.
+fn forecast_of(ending: Str, made: Int, lines: [Line]) -> Text {
+  wear = printed("report chip").lines().last() else panic("a report has lines")
+  "{ending} {made.with_noun("more commit")}\n"
+    + "that is {(made / lines.size).with_noun("whole pass", "whole passes")} of the log\n{wear}\n"
+}
+
+// With only two values, about half of the changes alter nothing.
+fn quiet(lines: [Line]) -> List<Line> { lines.map(line => Line { ..line, value: line.value % 2 }) }
+
+test "with --if-changed too, each commit is made once however the log grows and play is cut" (
+  pace: Pace,
+  lines: List<Line>,
+  runs: List<Run>,
+) with scenarios {
+  set_time_limit(120s)
+  check_growing_log(pace, quiet(lines), runs, "--mark 3 --if-changed")
+}
+
+test "just the changes that alter the model's pages are written" (pace: Pace, given: List<Line>)
+    with scenarios {
+  set_time_limit(120s)
+  lines = quiet(given.first_items(20))
+  with_chip("--gap-every {pace}", () => {
+    write_file("twin", read_file_bytes("chip") else panic("it was just made"))
+    write_file("log", log_of(lines))
+    expect printed("play chip log --if-changed")
+      == "played {lines.size.with_noun("commit")}, skipped 0\n"
+
+    var remaining = ""
+    for at, line in lines {
+      (before, after) = (model(lines[..at]), model(lines[..at + 1]))
+      for page in line.pages() {
+        if before.lines()[page] != after.lines()[page] { remaining.add("{after.lines()[page]} ") }
+      }
+
+      remaining.add("\n")
+    }
+
+    write_file("remaining", remaining)
+    _ = printed("play twin remaining")
+    expect read_file_bytes("chip") == read_file_bytes("twin")
+  })
+}
+
+test "a line that was left out isn't played later, over a write" (steps: List<(Line, Bool)>)
+    with scenarios {
+  set_time_limit(120s)
+  lines = quiet(steps.first_items(12).map(step => step.0))
+  with_chip("--gap-every 2", () => {
+    var log = ""
+    for at, line in lines {
+      if steps[at].1 {
+        log.add(line.text())
+      } else {
+        _ = printed("write chip {line.text().trim()}")
+      }
+
+      write_file("log", log)
+      _ = printed("play chip log --mark 3 --if-changed")
+      expect printed("read chip 0 1 2") == model(lines[..at + 1])
+    }
+  })
+}
+
+// The second and the last have nothing left.
+const repeating: List<Line> = [sample[1], sample[1], sample[0], Line { ..sample[2], value: 0 }]
+
+test "with --if-changed too, each commit is made once whatever happens to the process or the disk"
+    with scenarios {
+  set_time_limit(120s)
+  with_chip("--gap-every 2", () => {
+    write_file("log", log_of(repeating))
+    outcome = simulate(() => run_command("play chip log --mark 3 --if-changed"))
+    count = marked_count(repeating)
+    if outcome.exit_code == 0 { expect count == repeating.size }
+
+    _ = printed("play chip log --mark 3 --if-changed")
+    power_loss()
+    expect marked_count(repeating) == repeating.size
+  })
+}
+
+// If the first run's sync failed, the page reads as written, but the disk doesn't have it yet.
+test "a write that's repeated and has nothing left survives a power loss" with scenarios {
+  set_time_limit(120s)
+  with_chip("--gap-every 2", () => {
+    _ = simulate(() => run_command("write chip {sample[1].text().trim()} --if-changed"))
+    _ = printed("write chip {sample[1].text().trim()} --if-changed")
+    power_loss()
+    expect printed("read chip 0 1 2") == model(sample[1..2])
+  })
+}
+
+test "runs at once compare their changes with what the other left" with scenarios {
+  set_time_limit(120s)
+  first = each("write chip 0= 1=02 --if-changed", "play chip log --mark 3 --if-changed")
+  second = each("write chip 0=01 1=02 --if-changed", "play chip log --mark 3 --if-changed")
+  with_chip("--gap-every 2", () => {
+    write_file("log", "0= 1+1\n0=\n")
+    check_concurrent(first, second, reads: ["read chip", "report chip"])
+  })
+}
+
+test "a forecast with --if-changed is just what a play of each pass then does" (
+  pace: Pace,
+  life: u8,
+  first: Line,
+  rest: List<Line>,
+  cut: u8,
+  is_marked: Bool,
+) with scenarios {
+  set_time_limit(120s)
+  lines = quiet([first] + copy rest.first_items(4))
+  options = if is_marked { "--if-changed --mark 3" } else { "--if-changed" }
+  with_chip("--gap-every {pace} --endurance {1 + Int(life) % 6}", () => {
+    _ = run_command("write chip 0+1 1+1 --cut-after {Int(cut) * 37 % 300}")
+    write_file("log", log_of(lines))
+    predicted = printed("forecast chip --log log {options} --passes 8")
+
+    var ending = "nothing wears out in", made = 8 * lines.size
+    for pass in 0..8 {
+      skipped = if is_marked { pass } else { 0 }
+      write_file("log", log_of(lines).repeat(skipped + 1))
+      outcome = run_command("play chip log {options}")
+      if outcome.exit_code == 0 { continue }
+
+      (line, slot) = worn_line_and_slot(outcome)
+      ending = "slot {slot} wears out after"
+      made = (pass - skipped) * lines.size + line - 1
+      break
+    }
+
+    expect predicted == forecast_of(ending, made, lines)
   })
 }

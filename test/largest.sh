@@ -45,3 +45,11 @@ expect "$("$PROGRAM" play chip log --mark 0)" "played 1 commit, skipped 2"
 expect "$("$PROGRAM" read chip 4095 | cut -c 1-21)" 4095=0000000000000003
 expect "$("$PROGRAM" forecast chip --log log --mark 0 --passes 2 | sed -n 1p)" \
   "nothing wears out in 6 more commits"
+
+# The same width with --if-changed. Only page 4,096 is written, and then one mark for all three lines.
+"$PROGRAM" write chip $(seq -f %.0f=0000000000000003 4096) --if-changed
+for _ in 1 2 3; do seq -s ' ' -f %.0f=0000000000000003 4095; done > log
+expect "$("$PROGRAM" play chip log --mark 5000 --if-changed)" "played 3 commits, skipped 0"
+expect "$("$PROGRAM" report chip | sed -n 2p | cut -d , -f 3-)" " after 12,290 writes and 12,290 moves"
+expect "$("$PROGRAM" forecast chip --log log --if-changed --passes 2 | sed -n 1p)" \
+  "nothing wears out in 6 more commits"

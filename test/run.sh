@@ -72,3 +72,15 @@ yes '0+1 1+1' | head -n 1000000 > log
 expect "$("$PROGRAM" forecast usual --log log --mark 9 | head -n 2)" "slot 9 wears out after 771,308 more commits
 that is 0 whole passes of the log"
 rm log
+
+# Three status pages that each change on two lines in a hundred, and a long log where none does.
+awk 'BEGIN {
+  for (n = 0; n < 1000; n++) printf "0=%02x 1=%02x 2=%02x\n", n / 50, (n + 17) / 50 % 20, (n + 33) / 50 % 20
+}' > log
+expect "$("$PROGRAM" forecast usual --log log | sed -n 1p)" "slot 2 wears out after 769,361 more commits"
+expect "$("$PROGRAM" forecast usual --log log --if-changed --passes 5000 | sed -n 1p)" \
+  "nothing wears out in 5,000,000 more commits"
+yes '0=01 1=05 2+0' | head -n 1000000 > log
+expect "$("$PROGRAM" play usual log --mark 9 --if-changed)" "played 1,000,000 commits, skipped 0"
+expect "$("$PROGRAM" report usual | sed -n 2p)" "start 0, gap 48, after 4 writes and 0 moves"
+rm log

@@ -124,10 +124,46 @@ pub fn pages_for(changes: [Change], engine: Store) -> List<Page> {
   pages
 }
 
+spec fn alters(before: [[u8]], page: Page) -> Bool {
+  page.number < before.size
+    and before[page.number]
+      != page.contents + repeated_byte(0, max(before[page.number].size - page.contents.size, 0))
+}
+
 // Leaves out each page that already reads as it would once written.
 pub fn without_unchanged(pages: [Page], engine: Store) -> List<Page> {
+  spec layout = engine.counters.layout
+  spec is_ready = engine.is_sound() and store.is_valid(layout, pages)
+  claim if is_ready {
+    succeeds
+      and result == pages.filter(page => alters(engine.contents(), page))
+      and store.is_valid(layout, result)
+  }
+
+  claim if succeeds {
+    every page in pages {
+      if engine.read(page.number) fails DamagedPage(_) { result.has(page) }
+    }
+  }
+
+  // Committing those that are left makes the pages just what committing them all would.
+  claim if is_ready and succeeds {
+    every after: List<List<u8>> {
+      if store.is_replaced(engine.contents(), result, after) {
+        store.is_replaced(engine.contents(), pages, after)
+      }
+    }
+  }
+
   var altered = List<Page>()
-  for page in pages {
+  for at, page in pages {
+    invariant altered.size <= at
+    invariant every kept in altered {
+      any earlier in 0..at { pages[earlier] == kept }
+    }
+
+    invariant if is_ready { store.is_valid(layout, altered) }
+
     if not is_unchanged(page, engine) { altered.push(page) }
   }
 
@@ -135,8 +171,28 @@ pub fn without_unchanged(pages: [Page], engine: Store) -> List<Page> {
 }
 
 fn is_unchanged(page: Page, engine: Store) -> Bool {
+  spec layout = engine.counters.layout
+  claim if engine.is_sound()
+      and page.number < layout.pages
+      and page.contents.size <= layout.page_size {
+    succeeds and result == not alters(engine.contents(), page)
+  }
+
+  claim if engine.read(page.number) fails DamagedPage(_) { succeeds and not result }
+
   held = engine.read(page.number) catch DamagedPage(_) { return false }
   held.starts_with(page.contents) and held[page.contents.size..].all(byte => byte == 0)
+}
+
+pub proof fn only_adding_zero_alters_nothing(
+  before: [[u8]],
+  number: Size,
+  amount: u64,
+  page: Page,
+) {
+  require is_page_for(before, Change { page: number, action: :add(amount) }, page)
+
+  claim alters(before, page) == (amount != 0)
 }
 
 // Changes that were all left out can't be reported as done while this is so, since one damaged

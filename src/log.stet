@@ -114,14 +114,18 @@ pub fn Log.pages_for(self, at: Size, engine: Store, if_changed: Bool = false) ->
     (succeeds and store.is_valid(layout, result)) or fails change.BadChange(:overflow(_))
   }
 
-  claim if succeeds and not if_changed {
-    result[..@commits[at].changes.size] == change.pages_for(@commits[at].changes, engine)
-  }
-
-  claim if succeeds and not if_changed and @mark_page is some(number) {
-    result.size == @commits[at].changes.size + 1
-      and result[result.size - 1].number == number
-      and result[result.size - 1].contents == @commits[at].mark.bytes(layout)
+  claim if succeeds {
+    given = change.pages_for(@commits[at].changes, engine)
+    kept = if if_changed { change.without_unchanged(given, engine) } else { given }
+    can_wait = if_changed and kept.is_empty() and at < @commits.size - 1
+    if @mark_page is some(number) and not can_wait {
+      result.size == kept.size + 1
+        and result[..kept.size] == kept
+        and result[kept.size].number == number
+        and result[kept.size].contents == @commits[at].mark.bytes(layout)
+    } else {
+      result == kept
+    }
   }
 
   var pages = change.pages_for(@commits[at].changes, engine)

@@ -43,32 +43,41 @@ pub fn survives_every_cut(layout: Layout, endurance: Endurance, attempts: [Attem
 }
 
 // Plays a marked log on a new chip, and restarts it after each attempt at a commit. Only the mark
-// says which commit to try, and it has to be the first that hasn't happened.
+// says where to go on, and that has to be just after the last commit that happened. A line that has
+// nothing left is passed over, but a run that gets to the end has marked them all.
 pub fn plays_each_commit_once(
   layout: Layout,
   endurance: Endurance,
   log: Log,
+  if_changed: Bool,
   cuts: [Size?],
 ) -> Bool {
   require cuts.size <= most_attempts
   proved require log.fits(layout) and log.mark_page is not none
   claim succeeds and result
 
-  var engine = new_store(layout, endurance), made: Size = 0
+  var engine = new_store(layout, endurance), made: Size = 0, next: Size = 0
   for at, cut_after in cuts {
     invariant engine.counters.layout == layout and engine.counters.writes <= 4096 * at
     invariant log.is_marked(layout, engine.contents(), made)
+    invariant made <= next <= log.commits.size and (next < log.commits.size or made == next)
 
     if not resumes_at(log, engine, made) { return false }
-    if made == log.commits.size { break }
+    if next == log.commits.size { break }
 
     writes = engine.counters.writes
-    pages = log.pages_for(made, engine) catch BadChange(_) { break }  // A count would overflow.
+    pages = log.pages_for(next, engine, if_changed) catch BadChange(_) { break }  // An overflow.
+    if if_changed and pages.is_empty() {
+      next += 1
+      continue
+    }
+
     is_done = commit_and_restart(edit engine, Attempt { pages, cut_after })
-    if is_done or engine.counters.writes != writes { made += 1 }
+    if is_done or engine.counters.writes != writes { made = next + 1 }
+    next = made
   }
 
-  resumes_at(log, engine, made)
+  resumes_at(log, engine, made) and (next < log.commits.size or made == next)
 }
 
 fn resumes_at(log: Log, engine: Store, count: Size) -> Bool {

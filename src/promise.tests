@@ -19,7 +19,7 @@ test "the promise's plain list pads a short page, and skips a commit that's refu
 
 test "the promise about a marked log runs to its end" (endurance: u8, cuts: List<u8?>) {
   layout = Layout { pages: 3, page_size: 13, journal: 12, gap_every: 2 }
-  log = Log.parse("0+1 1=ab\n1+2\n".repeat(4), layout, 2)
+  log = Log.parse("0+1 1=ab\n1+2\n0+0\n".repeat(4), layout, 2)
   bytes = cuts.map(power => power.map(left => Size(Int(left) * 7 % 600)))
-  expect plays_each_commit_once(layout, 1 + Int(endurance), log, bytes)
+  expect plays_each_commit_once(layout, 1 + Int(endurance), log, each(false, true), bytes)
 }

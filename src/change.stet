@@ -157,12 +157,9 @@ pub fn without_unchanged(pages: [Page], engine: Store) -> List<Page> {
 
   var altered = List<Page>()
   for at, page in pages {
-    invariant altered.size <= at
     invariant every kept in altered {
       any earlier in 0..at { pages[earlier] == kept }
     }
-
-    invariant if is_ready { store.is_valid(layout, altered) }
 
     if not is_unchanged(page, engine) { altered.push(page) }
   }

@@ -50,11 +50,32 @@ for the next run. To start a new log, clear the page: `gapring write chip 31=`.
 `--passes` are done. It prints how many more commits and whole passes the chip takes, and its wear then.
 With `--mark`, it leaves out a last line with no ending, as `play` does.
 
+## Writing only what has changed
+
+    gapring write chip 8=c0ffee 10+0 --if-changed
+    gapring play chip status.log --mark 31 --if-changed
+    gapring forecast chip --log status.log --if-changed --passes 100000
+
+`--if-changed` leaves out each change that would leave its page as it reads: `PAGE+0`, or `PAGE=HEX` with
+the same bytes once it's padded. Those aren't written and don't count toward a move, and the rest are one
+commit. The request is still checked as given, and a damaged page never counts as unchanged. Under three
+pages that each change on two lines in a hundred, the default chip lasts about 38 million lines, or 19
+million with a mark, where it lasts 769,361 without the option or a mark.
+
+A `write` or a line with nothing left makes no commit, and only finishes what a cut left undone. `play` and
+`forecast` count such a line all the same. With `--mark`, the next commit's mark covers it, and a run that
+ends on such lines commits the mark alone, once. So the more often you run `play`, the more the mark can
+wear the chip. `forecast` takes each pass as one run, and needs `--log` and `--passes`, since the chip may
+never wear out.
+
 ## What it doesn't protect you from
 
 - **Repeating an addition without a mark.** A `write` or a line that ends in a cut may still have
   happened, so running it again may count it twice. Only `play --mark` is safe to repeat. It tells one
   log from another by a 32-bit checksum, so it would miss about one edit in four billion.
+- **Writing between a cut and the next `play --mark --if-changed`.** Lines that had nothing left just
+  before the cut aren't marked yet, so they count as not played. If you write one of their pages
+  meanwhile, the next run plays them over it, as it does the lines after the cut.
 - **Cuts that come again and again.** Attempts that are cut go back to the same journal slot. So a
   station whose power fails at every start wears that slot out, and the chip then takes no more commits,
   however fresh its other slots are. 200 such cuts end a chip of endurance 200. It can still be read.
@@ -89,9 +110,9 @@ Each slot is 35 bytes longer than a page, for the journal's fields and a checksu
 
 In src/, start with rotation.stet, plan.stet and recovery.stet. store.stet is the engine, chip.stet
 the simulated chip, and image.stet its file. change.stet, log.stet and mark.stet turn what the user
-writes into commits. promise.stet states the main proofs as short programs. They rest on
-soundness.stet, which says what a chip is like after any cut, and on steps.stet, which shows that each
-write keeps it so.
+writes into commits, and player.stet makes a log's. promise.stet states the main proofs as short
+programs. They rest on soundness.stet, which says what a chip is like after any cut, and on steps.stet,
+which shows that each write keeps it so.
 
 ## What's proved
 
@@ -104,8 +125,14 @@ covers the calls that return: that a commit never panics is only tested.
   done. So moves change no page. This supposes that no slot is damaged, that bytes land in order, and
   that there are fewer than 68 billion commits.
 - **A mark says just which commits were made.** Play a marked log on a new chip, cut any commit at any
-  byte, and restart after each. The mark is always accepted, and counts just the commits that happened.
-  This supposes the same as above. That `play` then carries on from that count is only tested.
+  byte, and restart after each. The mark is always accepted, and counts the lines up to the last
+  commit that happened. With `--if-changed`, a run that gets to the log's end has marked every line. This
+  supposes the same as above. That `play` then carries on from that count, and that it marks the earlier
+  lines when damage, an overflow or wear stops it, are only tested.
+- **`--if-changed` leaves out just the changes that alter nothing,** on a chip with no damage. The rest keep
+  their order, and give the pages that all of them would have. An addition alters nothing just when it
+  adds 0. On any chip, a page that reads as damaged is never left out. That `write` and `play` then commit
+  just those pages, and what they do when none is left, are only tested.
 - On a chip with no damage, a page is taken as a log's mark just when it has a count of that log's
   commits, the checksum that was worked out for them, and then zeros. What goes into the checksum is
   only tested.
@@ -163,5 +190,9 @@ covers the calls that return: that a commit never panics is only tested.
   model, as a log grows by any bytes and runs are cut, killed, overlap or meet a failing disk. That runs
   which overlap lose no addition. That `forecast --log` gives the commits, the slot and the wear that
   `play` then reaches, on small generated chips that a cut may have left unfinished.
+- **`--if-changed`.** That `play --mark` still makes each commit once through cuts, kills, disk faults and
+  overlapping runs, and that a line which a finished run left out isn't played later. That without a mark,
+  the file is as if just the changes that alter a plain model had been given. That a `write` with nothing
+  left survives a power loss, and that `forecast` gives what a `play` of each pass then reaches.
 - The command line, the station, the forecast, that the records' bytes are as documented, and that an
   earlier build's file is still read.

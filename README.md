@@ -116,60 +116,74 @@ which shows that each write keeps it so.
 
 ## What's proved
 
-These are about the engine and its chip in memory, for every layout. Unless one says otherwise, it
-covers the calls that return: that a commit never panics is only tested.
+The proofs are about the engine and its chip in memory, for a chip of any shape. They share four limits:
 
-- **A power cut at any byte loses nothing.** Take a new chip through any run of commits and recoveries,
-  cut any of them at any byte, and restart after each. The restart succeeds, and every page reads as in
-  a plain list that has all of each commit or none of it, and all of each one that was reported as
-  done. So moves change no page. This supposes that no slot is damaged, that bytes land in order, and
-  that there are fewer than 68 billion commits.
-- **A mark says just which commits were made.** Play a marked log on a new chip, cut any commit at any
-  byte, and restart after each. The mark is always accepted, and counts the lines up to the last
-  commit that happened. With `--if-changed`, a run that gets to the log's end has marked every line. This
-  supposes the same as above. That `play` then carries on from that count, and that it marks the earlier
-  lines when damage, an overflow or wear stops it, are only tested.
-- **`--if-changed` leaves out just the changes that alter nothing,** on a chip with no damage. The rest keep
-  their order, and give the pages that all of them would have. An addition alters nothing just when it
-  adds 0. On any chip, a page that reads as damaged is never left out. That `write` and `play` then commit
-  just those pages, and what they do when none is left, are only tested.
-- On a chip with no damage, a page is taken as a log's mark just when it has a count of that log's
-  commits, the checksum that was worked out for them, and then zeros. What goes into the checksum is
-  only tested.
-- On such a chip, an addition gives the exact sum and leaves the page's other bytes alone, and fails
-  just when the sum is 2^64 or more. Changes are refused beforehand just when they're wrong whatever
-  the pages hold. No commit of a log that passes its check is wrong in that way, names the mark or
-  leaves no room for it. Reading changes and lines from text is only tested.
-- Whatever the counters are, each page has one slot, which is neither the gap, another page's nor the
-  journal's. A move changes the slot of just one place.
-- A whole plan is in a safe order: a commit's entries, then its pages to their own slots, then each
-  move's copy and its note. What a cut left undone comes first.
-- After a commit succeeds, the gap has moved once for each `--gap-every` page writes, and a restart
-  finds it so. It has never moved more often.
-- **No slot takes a journal entry or a note in three commits in a row,** whatever their sizes and
-  however the gap moves. That's proved of the writes that are planned, where no cut has held up a move.
-  It doesn't cover attempts that are cut, which go back to the same slot each time.
-- A commit is refused as a wrong request just when it has too many pages, or a page that's repeated,
-  too long or not on the chip. Neither that nor a refusal for wear changes anything.
+- The commands themselves are only tested: how they read changes and logs from text, what they hand to the
+  engine, and what they print. That includes `play`'s loop over a log's lines.
+- They suppose that no slot is damaged, unless a rule speaks of damage.
+- They suppose that bytes land in order, and that there are fewer than 68 billion commits.
+- That a commit never panics, and that it's refused for wear only when it has to be, are only tested.
+
+Power cuts:
+
+- **A power cut at any byte loses nothing.** Take a new chip through any commits and recoveries, cut any of
+  them at any byte, and restart after each. The restart succeeds, each commit is all there or not there at
+  all, and each one that was reported as done is there. Nothing else changes a page, not even a move.
+- Writes come in a safe order: what a cut left undone, then a commit's journal entries, then its pages to
+  their own slots, and then each move's copy and its note.
 - A slot write that's cut between any two bytes is never taken for a whole one, whatever the data.
-- Records, the file's label and its cells decode to what was encoded.
-- Mounting a chip never panics or hangs, whatever bytes its slots hold.
-- No commit is called lost on a chip that mounts. Once one is taken as undone, a page is read just when
-  its own slot has it whole from before that commit. That half a commit is always undone, and not refused,
-  is only tested.
+
+The gap and wear:
+
+- **Each page has one slot,** which is neither the gap, another page's nor the journal's. A move shifts just
+  one page, or one position of the journal.
+- **The gap keeps time.** After a commit succeeds, it has moved once for each `--gap-every` page writes, and
+  a restart finds it so. It has never moved more often.
+- **No slot takes a journal entry or a note in three commits in a row,** as long as the power stays on.
+  Attempts that are cut go back to the same slot each time.
 - The simulated chip counts each write against the slot that took it, and no other.
-- The pace that's worked out for a new chip is the default given above. That `format` uses it, and
-  when it warns, are only tested.
+- The default pace is worked out as given above. When `format` warns is only tested.
+
+Changes and logs:
+
+- A commit is refused as a wrong request just when it has too many pages, or a page that's repeated, too
+  long or not on the chip, or it adds to a page of under 8 bytes, or a sum would be 2^64 or more. That "too
+  many" means more than a quarter of the journal's slots is only tested.
+- A commit that's refused, as wrong or for wear, changes nothing.
+- An addition gives the exact sum, and leaves the page's other bytes alone.
+- If a log passes its check, only an overflow can make one of its lines a wrong request. No line names the
+  mark or leaves no room for it.
+- **A mark says just which commits were made.** Commit a log's lines in turn on a new chip, with a mark and
+  no other writes, and cut any of them at any byte. After each restart, the mark is accepted, and counts the
+  lines up to the last commit that happened. With `--if-changed`, the log's last line always writes the mark.
+  That `play` carries on from the mark, also once the log has grown, and that it has marked every earlier
+  line when it ends or when damage, an overflow or wear stops it, are only tested.
+- A page is taken as a log's mark just when it has a count of that log's commits, their checksum, and then
+  zeros. What goes into the checksum is only tested. The mark doesn't say which file it's of, so unless you
+  clear it, a new log that begins with all the commits of the last one has those lines skipped.
+- **`--if-changed` picks out just the changes that alter nothing.** The rest keep their order, and give the
+  pages that all of them would have. An addition alters nothing just when it adds 0. Whatever the damage, a
+  page that reads as damaged is never left out. That `write` and `play` then commit just the rest, and what
+  they do when none is left, are only tested.
+
+Damage and the file:
+
+- Whatever bytes the slots hold, a restart's search for the pages never panics or hangs.
+- The last commit is called lost only on a chip that's too damaged to restart. A page can then be read just
+  when its own slot has it whole from before that commit. That half a commit is always called lost in this
+  way, and doesn't get the whole chip refused, is only tested.
+- A slot's contents, its wear count and the file's label decode to what was encoded.
 - Loading the file syncs it, and saving a batch of slots ends with a sync.
 
 ## What's checked as it runs
 
 - That a slot has life left, on every write.
 - That counters read from a slot are ones that the engine could have reached.
-- That no slot has a page from a later commit than the one that a restart settles on. It's proved that
-  every restart either meets this or refuses the chip, however many slots are damaged.
-- That before `read` takes a commit as undone, an entry of it is left, and no slot has a page from a
-  later one. It's proved that the chip is refused otherwise.
+- That no slot has a page from a later commit than the one that a restart settles on.
+- That before `read` calls the last commit lost, a journal entry of it is left, and no slot has a page from
+  a later one.
+
+It's proved that the chip is refused if either of the last two checks fails, however many slots are damaged.
 
 ## What's only tested
 

@@ -64,3 +64,60 @@ one, and it could hurt a user. Each starts from a new default chip, and a mark i
 - **One bad byte in the label, or one missing from the file's end, hides every page.** Even `read` refuses.
 - **A forecast plays every pass, even once nothing changes.** 100,000 passes of 1,440 identical lines take
   39 s with `--if-changed`, so a generous `--passes` can take hours.
+
+## 2027-01-08, again, of commit e349e5e
+
+Two more bugs, both with pages that hold a record and then its own checksum, as records on such chips
+often do. The code is unchanged since the review above, so its two bugs are still open.
+
+I looked where that review didn't. The main thing was the real disk: 2,955 random histories of `write` and
+`recover`, with failed syncs, a full disk, kills, cuts, and power losses that kept only some of a batch's
+slots or sectors. With random contents, each commit was whole or absent, and none that was reported as done
+was lost. By hand I tried contents that resemble the chip's own, signals, a full standard output, several
+`format`s of one name at once, copying the largest chip by `read` and `play`, logs of up to 80 MB, logs that
+keep step with the gap, and README.md's figures for a chip's life and a log's memory, which are right.
+
+### Bugs
+
+Each value below is one byte and then that byte's CRC-32C, low byte first, which is the usual way to store it.
+
+1. **`play --mark` takes a different log for the one that it marked, and drops its lines without a word.**
+
+       gapring format chip
+       printf '0=0152d016a0\n1=02a62346b3\n' > monday
+       printf '0=03a5a02d41\n1=044ec4e795\n' > tuesday
+       gapring play chip monday --mark 31
+       gapring play chip tuesday --mark 31
+
+   The last command should exit with 2, since the logs have no commit in common. README.md says that `play`
+   refuses a log that doesn't begin with the marked commits, and misses about one edit in four billion. It
+   prints `played 0 commits, skipped 2` and exits with 0, and the pages keep Monday's values. This isn't a
+   lucky pair. I played 100 logs of 20 random records, each of 28 bytes and their CRC-32C, and then replaced
+   one record in each. All 100 edits were missed. With 32 random bytes for a record, none was.
+
+2. **Two commits that were cut can be joined into one that nobody made.** This takes one damaged slot:
+
+       gapring format chip
+       gapring write chip 0=0152d016a0 1=02a62346b3 --cut-after 134
+       printf X | dd of=chip bs=1 seek=2324 conv=notrunc    # damages slot 32
+       gapring read chip 0 1                                # zeros: that commit is undone
+       gapring write chip 0=03a5a02d41 1=044ec4e795 --cut-after 67
+       gapring read chip 0 1
+
+   Both pages should still be zeros, since a commit is all there or not there at all (rules 2 and 10 in
+   NOTES.md). They are if the values are just `01` to `04`. But `read` prints `0=03a5a02d41…` and
+   `1=02a62346b3…`, and exits with 0. That's half of the second commit, and half of the first, which it had
+   shown as undone. `recover` then keeps the mix. The same happens with no damage, if the first `write` meets
+   a power loss in which the disk keeps slot 33 and not slot 32, which README.md says that the file survives.
+   I made that file by copying just that cell into a new chip.
+
+### Gaps for the owner to decide
+
+- **A log that keeps step with the gap ends a chip eight times sooner.** Give the default chip 784 lines of
+  `31+1`, then 784 of `30+1`, and so on down to page 0. `forecast` says that slot 48 wears out after 295,878
+  commits, at a mean wear of 12,705. With 392 or 1,440 lines to a page, it lasts 2.3 million. 784 writes is one
+  lap of the gap. The forecast shows it, but README.md doesn't warn that the order of writes can matter so much.
+- **One slot that goes back to its earlier bytes gives an old page with no warning,** as when a disk drops a
+  write that it reported as saved. Write `0=01`, then `0=02 1=02`, then `5=01`, and put back what slot 0 held
+  after the first. `read chip 0 1` prints `01` and `02`, which is half of a commit, and exits with 0. README.md
+  says that a chip survives one damaged slot, and doesn't say whether this counts as one.

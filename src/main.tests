@@ -1,4 +1,5 @@
 // These tests run the real main on a simulated machine.
+import crc
 import server/scenarios {
   CommandResult, check_all_or_nothing, check_concurrent, read_file_bytes, run_command, write_file,
 }
@@ -496,6 +497,41 @@ test "a page's old slot isn't read when its new one is newer" with scenarios {
     expect printed("read chip") == "0=00\n1=00\n2=ff\n"
     expect printed("recover chip") == ""
     expect printed("read chip") == "0=00\n1=00\n2=ff\n"
+  })
+}
+
+// Each value is a byte and its CRC-32C. The damage is to the first commit's entry for page 0.
+test "two commits that were cut aren't joined when their records carry checksums" with scenarios {
+  scenarios.run(main, autostart: false, () => {
+    _ = printed("format chip")
+    zeros = printed("read chip 0 1")
+    expect run_command("write chip 0=0152d016a0 1=02a62346b3 --cut-after 134").exit_code == 3
+    var bytes = chip_bytes()
+    bytes[2324] = 'X'
+    write_file("chip", bytes)
+
+    expect run_command("write chip 0=03a5a02d41 1=044ec4e795 --cut-after 67").exit_code == 3
+    expect printed("read chip 0 1") == zeros
+  })
+}
+
+// Pages 0 and 1, each as 1,000 zeros, this byte and its CRC-32.
+fn long_records(value: u8) -> Text {
+  hex = codec.hex(concat([List.filled(1000, u8(0)), [value], crc.crc32(0, [value]).le_bytes()]))
+  "0={hex} 1={hex}"
+}
+
+test "a lost sector doesn't bring back an old record that carries a checksum" with scenarios {
+  scenarios.run(main, autostart: false, () => {
+    _ = printed("format chip --pages 4 --page-size 2048 --journal 8 --gap-every 1000")
+    for value in 1..=4 { _ = printed("write chip {long_records(u8(value))}") }
+    (fourth, pages) = (chip_bytes(), printed("read chip 0 1"))
+    expect run_command("write chip {long_records(5)} --cut-after 4166").exit_code == 3
+    var bytes = chip_bytes()
+    bytes[9216..9728].copy_from(fourth[9216..9728])
+    write_file("chip", bytes)
+
+    expect printed("read chip 0 1") == pages
   })
 }
 

@@ -1,4 +1,6 @@
 // What the engine's tests share.
+import crc
+import sha256
 import ./layout { Layout }
 import ./record { Page }
 import ./store { Store }
@@ -46,4 +48,32 @@ pub data Change { first: u8, size: u8, value: u8 }
 pub fn Change.pages(self, layout: Layout) -> List<Page> {
   size = 1 + Int(@size) % min(layout.largest_commit(), layout.pages)
   List.filled_by(size, index => page((Int(@first) + index) % layout.pages, [@value, u8(index)]))
+}
+
+// The checksums that a user's records may carry.
+pub type Seal = crc32 | crc32_high_first | crc32c | crc64 | modbus | mpeg | sum | xor | sha256
+
+const modbus = crc.Crc.of(0xa001)
+const mpeg = crc.HighCrc.of(0x04c1_1db7, 32)
+
+// The record, and then its checksum in at most 8 bytes.
+pub fn Seal.after(self, record: [u8]) -> List<u8> {
+  var bytes = copy record
+  match self {
+    :crc32 => bytes.put_le32(crc.crc32(0, record))
+    :crc32_high_first => bytes.put_be32(crc.crc32(0, record))
+    :crc32c => bytes.put_le32(crc.crc32c(0, record))
+    :crc64 => bytes.put_le64(crc.crc64(0, record))
+    :modbus => bytes.put_le16(u16.wrap(modbus.update_raw(0xffff, record)))
+    :mpeg => bytes.put_be32(mpeg.update_raw(0xffff_ffff, record))
+    :sum => bytes.push(u8.wrap(-record.sum(byte => Int(byte))))
+    :xor => {
+      var parity: u8 = 0
+      for byte in record { parity ^= byte }
+      bytes.push(parity)
+    }
+    :sha256 => bytes.extend(sha256.sha256(record)[..8])
+  }
+
+  bytes
 }

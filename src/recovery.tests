@@ -1,5 +1,5 @@
 import ./chip { PowerCut }
-import ./helpers { Change, Shape, applied, commit, contents, new_store, page, restarted }
+import ./helpers { Change, Seal, Shape, applied, commit, contents, new_store, page, restarted }
 import ./record { Entry }
 import ./store { DamagedPage, Salvage, Store, WornOut }
 
@@ -126,7 +126,7 @@ test "nor do those of two commits that differ only in their pages' numbers" {
   expect contents(Store.mount(layout, Chip.new(9, slots))) == contents(new_store(layout))
 }
 
-type Fate = kept | lost | torn
+type Fate = kept | lost | torn | holed
 type DiskFailure {}
 
 // The disk fails in the commit's nth batch, and each of that batch's slots meets its own fate.
@@ -139,6 +139,13 @@ fn commit_on_failing_disk(edit engine: Store, pages: [Page], nth: Int, fates: [F
         :lost => {}
         // Only the middle lands, so the marks still agree.
         :torn => disk[slot].bytes[1..30].copy_from(chip.slots[slot].bytes[1..30])
+        // Everything lands but an entry's contents.
+        :holed => {
+          (start, end) = (30, disk[slot].bytes.size - 5)
+          stale = copy disk[slot].bytes[start..end]
+          disk[slot] = chip.slots[slot]
+          disk[slot].bytes[start..end].copy_from(stale)
+        }
       }
     }
 
@@ -164,6 +171,47 @@ test "a disk may keep any of a batch's slots" (shape: Shape, tries: List<(Change
   }
 
   expect_recovery(engine)
+}
+
+// Commits a record and its checksum to each of three pages, on a disk that fails in the nth batch.
+fn commit_records(edit engine: Store, seal: Seal, value: u8, nth: Int, fates: [Fate]) {
+  pages = List.filled_by(3, number => {
+    var record = seal.after([value, u8(number)])
+    record.grow_to(engine.layout().page_size, 0)
+    page(number, record)
+  })
+
+  before = contents(engine)
+  commit_on_failing_disk(edit engine, pages, nth, fates)
+  expect contents(engine) == applied(before, pages) or contents(engine) == before
+}
+
+test "whatever checksums the records carry, a commit is all there or not there at all" (
+  tries: List<(u8, u8, [Fate; 3])>,
+) {
+  set_time_limit(120s)
+  seal = each(Seal.all)
+  var engine = new_store(Layout { pages: 3, page_size: 10, journal: 12, gap_every: 6 })
+  for value in 0..4 { commit_records(edit engine, seal, u8(value), 99, []) }
+  for (value, nth, fates) in tries.first_items(30) {
+    commit_records(edit engine, seal, value, Int(nth) % 4, fates)
+  }
+}
+
+test "nor are two abandoned commits of such records joined, whichever entries the disk kept" {
+  set_time_limit(120s)
+  seal = each(Seal.all)
+  subsets = List.filled_by(8, mask => {
+    List.filled_by(3, at => if ((mask >> at) & 1) == 1 { Fate.kept } else { :lost })
+  })
+
+  for first in subsets {
+    for second in subsets {
+      var engine = new_store(Layout { pages: 3, page_size: 10, journal: 12, gap_every: 6 })
+      commit_records(edit engine, seal, 1, 0, first)
+      commit_records(edit engine, seal, 2, 0, second)
+    }
+  }
 }
 
 test "a commit whose own slot was worn out by a cut is still read from the journal" {

@@ -12,7 +12,8 @@
 
 ## Rules that must always hold
 1. After a power cut at any byte, every page is in exactly one slot, and no two pages share one.
-2. A commit is all there or not there at all, and one that was reported as done is never lost.
+2. A commit is all there or not there at all, whatever checksums its records carry, and one that was
+   reported as done is never lost.
 3. Moving the gap never changes what a page reads as.
 4. The gap moves once for each set number of page writes. If a cut holds a move up, it's made before
    the next commit.

@@ -83,6 +83,10 @@ never wear out.
   copy. One damaged entry can cost a commit that was cut, along with the old contents of the pages that
   it had begun to replace, and can leave a chip that only `read` accepts. Two damaged slots can get the
   whole chip refused, or undo a finished commit, so that `read` prints the old page and exits with 0.
+- **A chance of one in four billion.** A slot that's damaged or that the disk tore, and an entry of an
+  abandoned commit, are each told from the real thing by 32 bits of a hash. A miss can show half a commit.
+  The hash is SipHash, so a checksum in your own records doesn't raise the chance. What an earlier build
+  wrote has CRCs, which a record with its own CRC can fool, until it's next written.
 - **A damaged wear count.** The counts have no checksum, so a wrong one is believed, and the report and
   the forecast go by it. One that's too high retires its slot early, which can stop all commits, and one
   that's too low lets the slot be written more often than it tolerates. If it's above the endurance, only
@@ -106,7 +110,8 @@ default chip gets 16, and one of 8,192 pages gets 2. A pace that you give is use
 keeps its pace for life. If the wear of a round is more than the endurance, `format` still makes the
 chip, but warns that it may wear out early, and names the pace that it would have picked if that differs.
 
-Each slot is 35 bytes longer than a page, for the journal's fields and a checksum.
+Each slot is 35 bytes longer than a page, for the journal's fields and a hash. Chips from earlier builds
+are still read. But those builds take this one's slots for damage, so don't go back to them.
 
 In src/, start with rotation.stet, plan.stet and recovery.stet. store.stet is the engine, chip.stet
 the simulated chip, and image.stet its file. change.stet, log.stet and mark.stet turn what the user
@@ -194,8 +199,8 @@ It's proved that the chip is refused if either of the last two checks fails, how
   old ones is tested with damage to each stretch of the journal's latest records, and to any set of slots.
 - **The real disk.** That each batch is saved before the next begins, and each cell in its place in the
   file. That the file survives kills, power losses, runs of failed syncs, a disk that keeps only some
-  of a batch's slots, and runs that overlap. There, torn slots and the entries of abandoned commits
-  are told apart by 32-bit checksums.
+  of a batch's slots, and runs that overlap. That torn slots and the entries of abandoned commits
+  are noticed there, with records that carry any of ten kinds of checksum.
 - **Wear.** That a commit is refused for wear just when it would outwear a slot, that one busy page
   wears all slots alike, and that the report shows every write. The proofs would allow an engine that
   called every chip worn out. On small generated chips, that a busy page visits every slot before any

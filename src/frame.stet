@@ -1,34 +1,48 @@
 // What goes around a slot's contents to show that they were written whole:
 //
-//     mark (1 byte) | body | CRC-32 of the body (4) | the same mark (1)
+//     mark (1 byte) | body | short fingerprint of the body (4) | the mark plus 128 (1)
 //
-// Each write picks a mark that differs from the slot's last byte. So a write that's cut at any byte
-// leaves two marks that disagree, even if the data was chosen to fool the checksum. The checksum is
-// for damage, and for a disk that saves a file's bytes out of order.
+// Each write picks a mark that doesn't go with the slot's last byte. So a write that's cut at any
+// byte leaves two marks that disagree, even if the data was chosen to fool the fingerprint. The
+// fingerprint is for damage, and for a disk that saves a file's bytes out of order.
+//
+// Earlier builds wrote the body's CRC-32 and then the same mark again. Those frames are still read.
 import crc
+import ./fingerprint
 
 pub const overhead = 6
+
+const closing_step = 128
+
+// Whether a frame could begin and end with these bytes.
+pub spec fn marks_agree(first: u8, last: u8) -> Bool {
+  last == first +% closing_step or last == first
+}
 
 // Frames `body` for a slot that now holds `previous`.
 pub fn wrap(body: [u8], previous: [u8]) -> List<u8> {
   require previous.size == body.size + overhead
   claim result.size == previous.size
-  claim result[0] != previous[previous.size - 1]
+  claim not marks_agree(result[0], previous[previous.size - 1])
   claim unwrap(result) is some(found) and found == body
 
   mark = previous[previous.size - 1] +% 1
   var frame: List<u8> = [mark]
   frame.extend(body)
-  frame.put_be32(crc.crc32(0, body))
-  frame.push(mark)
+  frame.put_be32(fingerprint.short(body))
+  frame.push(mark +% closing_step)
   frame
 }
 
 // Returns none if the slot is torn or damaged.
 pub fn unwrap(frame: [u8]) -> [u8]? {
-  if frame.size < overhead or frame[0] != frame[frame.size - 1] { return none }
+  if frame.size < overhead { return none }
   body = frame[1..frame.size - 5]
-  if frame.load_be32(frame.size - 5) == crc.crc32(0, body) { body } else { none }
+  step = frame[frame.size - 1] -% frame[0]
+  if step != closing_step and step != 0 { return none }
+
+  expected = if step == closing_step { fingerprint.short(body) } else { crc.crc32(0, body) }
+  if frame.load_be32(frame.size - 5) == expected { body } else { none }
 }
 
 // `torn` is what a slot holds once only the first `cut` bytes of a frame have been written over it.

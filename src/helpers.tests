@@ -1,6 +1,7 @@
 // What the engine's tests share.
 import crc
 import sha256
+import ./fingerprint
 import ./layout { Layout }
 import ./record { Page }
 import ./store { Store }
@@ -51,7 +52,17 @@ pub fn Change.pages(self, layout: Layout) -> List<Page> {
 }
 
 // The checksums that a user's records may carry.
-pub type Seal = crc32 | crc32_high_first | crc32c | crc64 | modbus | mpeg | sum | xor | sha256
+pub type Seal =
+  | crc32
+  | crc32_high_first
+  | crc32c
+  | crc64
+  | modbus
+  | mpeg
+  | sum
+  | xor
+  | sha256
+  | engine
 
 const modbus = crc.Crc.of(0xa001)
 const mpeg = crc.HighCrc.of(0x04c1_1db7, 32)
@@ -73,6 +84,7 @@ pub fn Seal.after(self, record: [u8]) -> List<u8> {
       bytes.push(parity)
     }
     :sha256 => bytes.extend(sha256.sha256(record)[..8])
+    :engine => bytes.put_be32(fingerprint.short(record))
   }
 
   bytes

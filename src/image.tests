@@ -53,6 +53,30 @@ test "a file from an earlier build is read and recovered" {
   expect contents(image.engine) == [[5], [6]] and image.engine.counters.moves == 6
 }
 
+// An earlier build's file, cut once page 0 of a commit of two had reached its own slot.
+const half_home: List<Text> = [
+  "47415052494e473100000002000000010000000800000004000001f4ade8bd8c",
+  "00000001020100000000000000020000aa000000000000000000000000000000000000d3b4a10d02",
+  "00000000010100000000000000000001000000000000000000000000000000000000005903e6fb01",
+  "0000000102020000000a000000000000000000000000000000000002a3b2a0dc0000aa716431c702",
+  "0000000102020000000a000000000000000000000000000000000002a3b2a0dc0001bb02cf207402",
+  "0000000001030000000a0000000000000000000000000000000000000000000000000004c67d7e01".repeat(6),
+  "000000000100000000000000000000000000000000000000000000000000000000000000043eb501",
+]
+
+// If page 0's entry is damaged, only the digest shows that the other one belongs with that page.
+test "an earlier build's unfinished commit is kept through damage and another cut" {
+  var bytes = codec.from_hex(half_home.join("")) else panic("the sample is hex")
+  if each(false, true) { bytes[label_size + 2 * 40 + 16] ^= 1 }
+  io.save("chip", bytes)
+
+  var image = Image.open("chip")
+  image.cut_power_after(each(0..72))
+  expect image.commit([page(0, [1])]) fails PowerCut {}
+  _ = take image
+  expect contents(snapshot("chip")) == [[0xaa], [0xbb]]
+}
+
 test "a file that's damaged is refused" {
   create("chip", small, 1000)
   whole = io.read("chip")

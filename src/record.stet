@@ -10,6 +10,7 @@
 import crc
 import cursor { Cursor }
 import ./counters { Counters }
+import ./fingerprint
 import ./frame
 import ./layout { Layout }
 
@@ -77,7 +78,8 @@ spec fn record_bytes(record: Record) -> [u8] {
 
 // The bytes that put this record in a slot that now holds `previous`.
 pub fn Record.encode(self, previous: [u8]) -> List<u8> {
-  claim result.size == previous.size and result[0] != previous[previous.size - 1]
+  claim result.size == previous.size
+    and not frame.marks_agree(result[0], previous[previous.size - 1])
   claim every layout: Layout {
     if @fits(layout) { decode(layout, result) == self }
   }
@@ -114,10 +116,15 @@ fn put_record(edit body: List<u8>, record: Record) {
 }
 
 // Tells a commit's entries from those that an abandoned one left in the same positions.
-pub fn digest_of(pages: [Page]) -> u32 {
+pub fn digest_of(pages: [Page]) -> u32 { fingerprint.short(joined(pages)) }
+
+// The digest that earlier builds gave a commit, which a cut may have left in the journal.
+pub fn earlier_digest_of(pages: [Page]) -> u32 { crc.crc32c(0, joined(pages)) }
+
+fn joined(pages: [Page]) -> List<u8> {
   var bytes = List<u8>()
   for page in pages { put_page(edit bytes, page) }
-  crc.crc32c(0, bytes)
+  bytes
 }
 
 fn put_page(edit body: List<u8>, page: Page) {

@@ -22,6 +22,10 @@ test "an entry's bytes are as documented" {
   slot = Record.entry(sample_entry()).encode(empty_slot())
   expect codec.hex(slot[..slot.size - 5])
     == "01" + "02" + "0000000a" + "0000000000000001" + "0000000000000001" + "0002aabbccdd00020708"
+
+  // These fingerprints were worked out apart from the code.
+  expect codec.hex(slot[slot.size - 5..]) == "46ca996a" + "81"
+  expect digest_of([sample_entry().page, Page { number: 0, contents: [1, 2] }]) == 0xc674e5a2
 }
 
 test "a record that doesn't fit the layout reads as blank" {

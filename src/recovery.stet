@@ -153,8 +153,8 @@ fn has_its_digest(records: [Record], before: Counters, entries: [Entry?]) -> Boo
     pages.push(entry?.page else stand_ins.pop() else return false)
   }
 
-  digest = record.digest_of(pages)
-  entries.all(entry => entry is none or entry?.digest == digest)
+  digests = [record.digest_of(pages), record.earlier_digest_of(pages)]
+  digests.any(digest => entries.all(entry => entry is none or entry?.digest == digest))
 }
 
 fn versions_ahead(records: [Record], counters: Counters) -> List<Size> {

@@ -669,6 +669,18 @@ test "a marked log is played on after a cut, once it has grown" with scenarios {
   })
 }
 
+// Each value is a byte and its CRC-32C.
+test "a mark tells its log from another when their records carry checksums" with scenarios {
+  scenarios.run(main, autostart: false, () => {
+    _ = printed("format chip")
+    write_file("monday", "0=0152d016a0\n1=02a62346b3\n")
+    write_file("tuesday", "0=03a5a02d41\n1=044ec4e795\n")
+    expect printed("play chip monday --mark 31") == "played 2 commits, skipped 0\n"
+    expect run_command("play chip tuesday --mark 31")
+      == failure(2, "page 31 isn't the mark of the commits that this log begins with")
+  })
+}
+
 test "a half-written line is played once it's finished" with scenarios {
   with_wide_chip(() => {
     write_file("log", "0+1\n0+2")

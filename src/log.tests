@@ -1,5 +1,5 @@
 import codec
-import ./helpers { commit, new_store, page }
+import ./helpers { Seal, commit, new_store, page }
 import ./trouble { Complaint }
 
 const small = Layout { pages: 3, page_size: 8, journal: 8, gap_every: 2 }
@@ -72,6 +72,27 @@ test "a mark isn't found in any other log" {
   )
 
   expect Log.parse(text, marked, 3).played_on(after_playing("0+1 1=ab\n2+1\n")) fails :other_log(3)
+}
+
+fn log_of_records(seal: Seal, records: [[u8; 2]]) -> Text {
+  records.map(record => "0={codec.hex(seal.after(record))} 1+1\n").join("")
+}
+
+test "whatever checksums the records carry, a mark is found just in a log that has the same ones" (
+  before: List<[u8; 2]>,
+  played: [u8; 2],
+  other: [u8; 2],
+  after: List<[u8; 2]>,
+) {
+  set_time_limit(120s)
+  seal = each(Seal.all)
+  engine = after_playing(log_of_records(seal, before + [played] + after))
+  log = Log.parse(log_of_records(seal, before + [other] + after), marked, 3)
+  if other == played {
+    expect log.played_on(engine) == log.commits.size
+  } else {
+    expect log.played_on(engine) fails :other_log(3)
+  }
 }
 
 test "a page that differs from a mark in any byte isn't one" {

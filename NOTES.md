@@ -1,14 +1,10 @@
 # Notes
 
 ## Open questions about the spec
-1. May `play --mark --if-changed` write the mark alone? The ticket says that a line with nothing left needs
-   no commit. But if a run ended on such lines unmarked, the next would play them again, over whatever was
-   written since, against rule 11. So a run that ends on them makes one commit of just the mark.
-2. How often is the log played? With `--mark --if-changed`, the wear depends on that, since each run may end
-   with such a commit. `forecast` takes each pass to be one run of `play`.
-3. Should a request with nothing left succeed if it names a page of a commit that a cut left only partly in
-   its own slots, and wear keeps that from being finished? One damaged journal entry could then lose what
-   was reported as done, against rule 2. So it exits with 4.
+1. Should a mark's first 8 bytes still be just its count? They are, as the ticket for marks asked. That
+   leaves no bit to say which build wrote a mark, so `play` tries both builds' checksums, and the chance of
+   mistaking a log is two in four billion. A flag in the count's top bit would halve that, but would break
+   any script that reads the count.
 
 ## Rules that must always hold
 1. After a power cut at any byte, every page is in exactly one slot, and no two pages share one.
@@ -31,6 +27,7 @@
 13. `forecast --log` gives exactly how many commits the chip would really take.
 14. With `--if-changed`, a change that alters nothing is never written.
 15. A change that alters its page is never left out.
+16. A mark tells its log from another, whatever checksums their records carry.
 
 ## Other rules that a user would notice
 - Only the user's pages count toward a move, and not the engine's own journal entries and copies. A
@@ -68,7 +65,8 @@
   Otherwise, the first addition that fails decides the exit code. Without `--if-changed`, adding 0
   still writes the page.
 - With `--if-changed`, a `write` or a line with nothing left still finishes what a cut left undone, so
-  `--cut-after` can stop it. If wear keeps it from that, it succeeds, except as in question 3.
+  `--cut-after` can stop it. If wear keeps it from that, it succeeds, unless it names a page of a commit
+  that's only partly in its own slots. It then exits with 4, since one damaged entry could lose that page.
 - With `--mark --if-changed`, a line with nothing left is marked by the run's next commit. If it's the
   log's last line, it commits the mark alone, and a cut or wear stops it like any other line.
 - If damage, an overflow or wear stops such a run, it first marks the lines before the one that it names,
@@ -82,6 +80,7 @@
   hex digits, zeros before a number and zeros at the end of a page's contents may differ. Changes
   that are left out count too, so runs with and without `--if-changed` can share a mark.
 - The rest of the mark's page is zeros, and a page with anything else there isn't a mark.
+- An earlier build's mark is only replaced by the log's next commit.
 - With `--mark`, `play` and `forecast` leave out any bytes after the last LF, even a comment, and say
   "unfinished line".
 - A cut or wear that stops `play` as it finishes an earlier run's commit names the line that's next.

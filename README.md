@@ -41,7 +41,7 @@ writes nothing if a line is wrong whatever the pages hold. A cut, wear, damage o
 `recover` does. The whole log is held in memory, at about 130 bytes for a line of two additions.
 
 With `--mark PAGE`, each commit also writes that page, which counts the commits made (8 bytes) and has
-their checksum (4). So the same command can be repeated after a cut, or once the log has grown, and skips
+a hash of them (4). So the same command can be repeated after a cut, or once the log has grown, and skips
 what's been played. The page counts toward each commit's size and wear, and no line may name it. `play`
 refuses a log that doesn't begin with the commits that were marked, and leaves a last line with no ending
 for the next run. To start a new log, clear the page: `gapring write chip 31=`.
@@ -71,8 +71,7 @@ never wear out.
 ## What it doesn't protect you from
 
 - **Repeating an addition without a mark.** A `write` or a line that ends in a cut may still have
-  happened, so running it again may count it twice. Only `play --mark` is safe to repeat. It tells one
-  log from another by a 32-bit checksum, so it would miss about one edit in four billion.
+  happened, so running it again may count it twice. Only `play --mark` is safe to repeat.
 - **Writing between a cut and the next `play --mark --if-changed`.** Lines that had nothing left just
   before the cut aren't marked yet, so they count as not played. If you write one of their pages
   meanwhile, the next run plays them over it, as it does the lines after the cut.
@@ -83,10 +82,12 @@ never wear out.
   copy. One damaged entry can cost a commit that was cut, along with the old contents of the pages that
   it had begun to replace, and can leave a chip that only `read` accepts. Two damaged slots can get the
   whole chip refused, or undo a finished commit, so that `read` prints the old page and exits with 0.
-- **A chance of one in four billion.** A slot that's damaged or that the disk tore, and an entry of an
-  abandoned commit, are each told from the real thing by 32 bits of a hash. A miss can show half a commit.
-  The hash is SipHash, so a checksum in your own records doesn't raise the chance. What an earlier build
-  wrote has CRCs, which a record with its own CRC can fool, until it's next written.
+- **A chance of about one in four billion.** A slot that's damaged or that the disk tore, an entry of an
+  abandoned commit and a log that isn't the marked one are each told from the real thing by 32 bits of a
+  hash. A miss can show half a commit, or skip a log's lines. The hash is SipHash, so a checksum in your
+  own records doesn't raise the chance. What an earlier build wrote has CRCs, which a record with its own
+  CRC can fool, until it's next written. A mark doesn't say which build wrote it, so `play` tries the CRC
+  as well, and another log gets that chance twice. So does an abandoned entry if several slots are damaged.
 - **A damaged wear count.** The counts have no checksum, so a wrong one is believed, and the report and
   the forecast go by it. One that's too high retires its slot early, which can stop all commits, and one
   that's too low lets the slot be written more often than it tolerates. If it's above the endurance, only
@@ -163,9 +164,10 @@ Changes and logs:
   lines up to the last commit that happened. With `--if-changed`, the log's last line always writes the mark.
   That `play` carries on from the mark, also once the log has grown, and that it has marked every earlier
   line when it ends or when damage, an overflow or wear stops it, are only tested.
-- A page is taken as a log's mark just when it has a count of that log's commits, their checksum, and then
-  zeros. What goes into the checksum is only tested. The mark doesn't say which file it's of, so unless you
-  clear it, a new log that begins with all the commits of the last one has those lines skipped.
+- A page is taken as a log's mark just when it has a count of that log's commits, their hash or an earlier
+  build's CRC of them, and then zeros. What goes into those is only tested, and so is that they tell logs
+  apart, with records that carry any of ten kinds of checksum. The mark doesn't say which file it's of, so
+  unless you clear it, a new log that begins with all the commits of the last one has those lines skipped.
 - **`--if-changed` picks out just the changes that alter nothing.** The rest keep their order, and give the
   pages that all of them would have. An addition alters nothing just when it adds 0. Whatever the damage, a
   page that reads as damaged is never left out. That `write` and `play` then commit just the rest, and what

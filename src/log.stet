@@ -29,11 +29,10 @@ pub spec fn Log.fits(self, layout: Layout) -> Bool {
 
 // Whether these pages have the mark of just this many of the log's commits.
 pub spec fn Log.is_marked(self, layout: Layout, contents: [[u8]], count: Size) -> Bool {
-  @mark_page is some(page)
-    and page < contents.size
-    and count <= @commits.size
-    and contents[page]
-      == (if count == 0 { Mark {} } else { @commits[count - 1].mark }).bytes(layout)
+  page = @mark_page else return false
+  if page >= contents.size or count > @commits.size { return false }
+  expected = if count == 0 { Mark {} } else { @commits[count - 1].mark }
+  contents[page] == expected.bytes(layout) or contents[page] == expected.earlier_bytes(layout)
 }
 
 // Leaves out a last line that has no ending.
@@ -87,7 +86,7 @@ pub fn Log.played_on(self, engine: Store) -> Size {
   page = @mark_page else return 0
   held = engine.read(page)
   count = held.load_be64(0)
-  if count > @commits.size or held != @mark_after(Size(count)).contents(engine.layout()) {
+  if count > @commits.size or not @mark_after(Size(count)).is_in(engine.layout(), held) {
     fail BadMark.other_log(page)
   }
 

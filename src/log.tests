@@ -49,7 +49,14 @@ fn after_playing(text: Str) -> Store {
 // Chips keep their marks from one build to the next. This checksum was worked out apart from the
 // code, from the comment in mark.stet.
 test "a mark's bytes are as documented" {
-  expect codec.hex(after_playing("0+300 1=00ab00\n2=00\n").read(3)) == "000000000000000208fa5ea300"
+  expect codec.hex(after_playing("0+300 1=00ab00\n2=00\n").read(3)) == "00000000000000024bfc12cd00"
+}
+
+test "an earlier build's mark is found in its own log, and in no other" {
+  var engine = new_store(marked)
+  commit(edit engine, [page(3, codec.from_hex("000000000000000208fa5ea3") else panic("it's hex"))])
+  expect Log.parse("0+300 1=00ab00\n2=00\n0+1\n", marked, 3).played_on(engine) == 2
+  expect Log.parse("0+301 1=00ab00\n2=00\n0+1\n", marked, 3).played_on(engine) fails :other_log(3)
 }
 
 test "a mark is found in a log that begins with the same commits, however they're written" {

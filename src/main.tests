@@ -681,6 +681,18 @@ test "a mark tells its log from another when their records carry checksums" with
   })
 }
 
+test "a log is played on from an earlier build's mark, which then loses its weakness"
+    with scenarios {
+  scenarios.run(main, autostart: false, () => {
+    _ = printed("format chip")
+    _ = printed("write chip 30=000000000000000210283bef")
+    write_file("grown", "0=0152d016a0\n1=02a62346b3\n# one more\r\n2+1\r\n")
+    write_file("other", "0=03a5a02d41\n1=044ec4e795\n2+1\n")
+    expect printed("play chip grown --mark 30") == "played 1 commit, skipped 2\n"
+    expect run_command("play chip other --mark 30").exit_code == 2
+  })
+}
+
 test "a half-written line is played once it's finished" with scenarios {
   with_wide_chip(() => {
     write_file("log", "0+1\n0+2")

@@ -1,20 +1,26 @@
 // The page that remembers how much of a log has been played. Numbers are big-endian:
 //
-//     count of commits (8) | CRC-32C of those commits (4) | zeros
+//     count of commits (8) | low 32 bits of their fingerprint (4) | zeros
 //
-// In the checksum, a commit is its number of changes (2) and then each of them:
+// Each commit's fingerprint goes on from all 64 bits of the one before, so a long log is no
+// likelier to be mistaken than a short one. A commit is its number of changes (2) and then each of
+// them:
 //
 //     page (2) | "=" | size (2) | contents, without the zeros at their end
 //     page (2) | "+" | amount (8)
+//
+// Earlier builds wrote the CRC-32C of the commits in the fingerprint's place. That's still
+// accepted.
 import crc
 import ./change { Change }
+import ./fingerprint
 import ./layout { Layout }
 import ./store
 
 const mark_size = 12
 
 // A page of zeros is the default Mark, which is that of a new log.
-pub data Mark { count: Size = 0, checksum: u32 = 0 }
+pub data Mark { count: Size = 0, hash: u64 = 0, earlier_checksum: u32 = 0 }
 
 pub type BadMark = too_small | named(page: Size) | no_room(limit: Size) | other_log(page: Size)
 
@@ -46,7 +52,11 @@ pub fn Mark.after(self, changes: [Change]) -> Mark {
   var bytes = List<u8>()
   bytes.put_be16(u16(changes.size))
   for change in changes { put_change(edit bytes, change) }
-  Mark { count: @count + 1, checksum: crc.crc32c(@checksum, bytes) }
+  Mark {
+    count: @count + 1,
+    hash: fingerprint.of(bytes, @hash),
+    earlier_checksum: crc.crc32c(@earlier_checksum, bytes),
+  }
 }
 
 fn put_change(edit bytes: List<u8>, change: Change) {
@@ -65,19 +75,38 @@ fn put_change(edit bytes: List<u8>, change: Change) {
   }
 }
 
-pub spec fn Mark.bytes(self, layout: Layout) -> [u8] {
-  big_endian_bytes(@count, 8)
-    + big_endian_bytes(@checksum, 4)
+spec fn page_bytes(layout: Layout, count: Size, checksum: u32) -> [u8] {
+  big_endian_bytes(count, 8)
+    + big_endian_bytes(checksum, 4)
     + repeated_byte(0, max(layout.page_size - 12, 0))
 }
 
+pub spec fn Mark.bytes(self, layout: Layout) -> [u8] { page_bytes(layout, @count, u32.wrap(@hash)) }
+
+pub spec fn Mark.earlier_bytes(self, layout: Layout) -> [u8] {
+  page_bytes(layout, @count, @earlier_checksum)
+}
+
 pub fn Mark.contents(self, layout: Layout) -> List<u8> {
-  require layout.page_size >= mark_size
   claim result == @bytes(layout)
 
+  page_contents(layout, @count, u32.wrap(@hash))
+}
+
+// Whether a page holds this mark, as this build or an earlier one would have written it.
+pub fn Mark.is_in(self, layout: Layout, held: [u8]) -> Bool {
+  claim result == (held == @bytes(layout) or held == @earlier_bytes(layout))
+
+  held == @contents(layout) or held == page_contents(layout, @count, @earlier_checksum)
+}
+
+fn page_contents(layout: Layout, count: Size, checksum: u32) -> List<u8> {
+  require layout.page_size >= mark_size
+  claim result == page_bytes(layout, count, checksum)
+
   var contents = List<u8>()
-  contents.put_be64(u64(@count))
-  contents.put_be32(@checksum)
+  contents.put_be64(u64(count))
+  contents.put_be32(checksum)
   contents.grow_to(layout.page_size, 0)
   contents
 }

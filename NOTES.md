@@ -28,6 +28,7 @@
 14. With `--if-changed`, a change that alters nothing is never written.
 15. A change that alters its page is never left out.
 16. A mark tells its log from another, whatever checksums their records carry.
+17. While `play` waits for a piped log, other commands can use the chip.
 
 ## Other rules that a user would notice
 - Only the user's pages count toward a move, and not the engine's own journal entries and copies. A
@@ -59,7 +60,9 @@
 - After the real disk reports an error, `read` may show a commit that a power loss would still undo.
   The next `write`, `play`, `recover` or `station` first saves the latest cells again, which isn't wear.
 - `format` never replaces a file. Runs on one chip take turns, and `station` or `play` holds it
-  until it ends. `play` reads its log once its turn has come.
+  until its last commit. `play` reads an ordinary file once its turn has come.
+- `play` reads a pipe or a terminal to its end before it opens the chip. So it only then says what's wrong
+  with the chip, and it refuses the log if another run has marked more of it meanwhile.
 - `station` keeps the faults that it committed before a cut or wear stopped it, but doesn't print them.
 - A commit that's wrong whatever the pages hold exits with 2, even if it also adds to a damaged page.
   Otherwise, the first addition that fails decides the exit code. Without `--if-changed`, adding 0

@@ -39,6 +39,7 @@ or CRLF, and blank ones and those that begin with `#` are ignored. `play` checks
 writes nothing if a line is wrong whatever the pages hold. A cut, wear, damage or a count that would reach
 2^64 stops it at the line that it names, and earlier commits stay. With nothing to play, it does what
 `recover` does. The whole log is held in memory, at about 130 bytes for a line of two additions.
+It may come through a pipe, as `/dev/stdin`, and other commands can use the chip until that has ended.
 
 With `--mark PAGE`, each commit also writes that page, which counts the commits made (8 bytes) and has
 a hash of them (4). So the same command can be repeated after a cut, or once the log has grown, and skips
@@ -211,6 +212,7 @@ It's proved that the chip is refused if either of the last two checks fails, how
   model, as a log grows by any bytes and runs are cut, killed, overlap or meet a failing disk. That runs
   which overlap lose no addition. That `forecast --log` gives the commits, the slot and the wear that
   `play` then reaches, on small generated chips that a cut may have left unfinished.
+- **Pipes.** That no run holds the chip while it waits for a piped log, or for its output to be read.
 - **`--if-changed`.** That `play --mark` still makes each commit once through cuts, kills, disk faults and
   overlapping runs, and that a line which a finished run left out isn't played later. That without a mark,
   the file is as if just the changes that alter a plain model had been given. That a `write` with nothing

@@ -126,11 +126,18 @@ fn playable_lines(text: [u8], mark: Size?) -> [u8] {
   if mark is none { text } else { finished_lines(text) }
 }
 
+// Whether reading it may wait for another program. If it can't be looked at, reading it says why.
+fn is_stream(path: Path) -> Bool {
+  found = io.stat(path) catch io.Error(_) { return false }
+  found?.kind is some(:pipe | :socket | :char_device)
+}
+
 fn play(path: Path, log_path: Path, options: Play) {
-  // The chip is locked first. A log that was read before waiting for another run could be shorter
-  // than the one that that run has marked.
+  // A stream is read before the chip is locked, since its writer may need the chip. A file is read
+  // afterward, or it could be shorter than the log that the run ahead of this one has marked.
+  streamed = if is_stream(log_path) { io.read(log_path) } else { none }
   var chip = Image.open(path)
-  text = io.read(log_path)
+  text = streamed else io.read(log_path)
   lines = playable_lines(text, options.mark)
   log = Log.parse(lines, chip.engine.layout(), options.mark)
   skipped = log.played_on(chip.engine)
@@ -143,6 +150,7 @@ fn play(path: Path, log_path: Path, options: Play) {
     explained(() => chip.play(edit player, at), line: log.commits[at].line)
   }
 
+  drop(chip)  // Whoever reads the output may be waiting for it.
   played = log.commits.size - skipped
   io.write_stdout("played {played.with_noun("commit")}, skipped {skipped.with_commas()}\n")
 }
@@ -194,7 +202,9 @@ fn run_station(path: Path, shift: Shift) {
   var machine = Station.new(chip.engine.layout(), shift.kinds, shift.seed)
   chip.cut_power_after(shift.cut_after)
   for _ in 0..shift.faults { chip.commit(machine.next_fault(chip.engine)) }
-  io.write_stdout(machine.counts(chip.engine))
+  counts = machine.counts(chip.engine)
+  drop(chip)  // Whoever reads the output may be waiting for it.
+  io.write_stdout(counts)
 }
 
 fn run_forecast(path: Path, outlook: Outlook) {

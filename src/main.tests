@@ -585,6 +585,19 @@ test "a log with a wrong line isn't played at all" with scenarios {
   })
 }
 
+const stray_cr = "a CR isn't followed by LF, and lines have to end in LF or CRLF"
+
+test "a log whose lines end in a bare CR is refused" with scenarios {
+  (text, line) = each(("# day log\r0+1\r0+1\r", 1), ("3+1\n# day log\r3+1\r3+1\r", 2))
+  command = each("play chip log", "forecast chip --passes 1 --log log") + each("", " --mark 4")
+  with_wide_chip(() => {
+    before = chip_bytes()
+    write_file("log", text)
+    expect run_command(command) == failure(2, "line {line}: {stray_cr}")
+    expect chip_bytes() == before
+  })
+}
+
 // Each of these commits writes three slots, which is 129 bytes.
 test "play's cut counts the whole run's bytes" with scenarios {
   (bytes, line, count) = each((0, 1, 0), (128, 1, 1), (129, 3, 1), (171, 3, 1), (172, 3, 2))

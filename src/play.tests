@@ -92,6 +92,62 @@ fn check_growing_log(pace: Pace, lines: [Line], runs: [Run], options: Str) {
   })
 }
 
+table Content | text: Str {
+  addition    | "0+1"
+  comment     | "# note"
+  blank       | ""
+  wrong       | "9+1"
+}
+
+table Ending | text: Str {
+  lf         | "\n"
+  crlf       | "\r\n"
+  cr         | "\r"
+}
+
+// The rows are the lines as whoever wrote the log sees them. A refusal counts lines by their LFs.
+test "however its lines end, a log is refused at its first wrong line or no commit is passed over" (
+  given: List<(Content, Ending)>,
+  is_marked: Bool,
+) with scenarios {
+  set_time_limit(120s)
+  rows = given.first_items(4)
+  text = rows.map(((content, ending)) => content.text + ending.text).join("")
+
+  var wrong_line: Int? = none, additions = 0, at = 0
+  for (content, ending) in rows {
+    line = text[..at].count("\n") + 1
+    at += content.text.size + ending.text.size
+    is_unfinished = not text[at - 1..].has('\n')
+    has_stray_cr = ending is :cr and at < text.size and text[at] != '\n'
+    if is_marked and is_unfinished and not has_stray_cr { break }
+
+    // Without an LF to come, a CR at the very end is part of the last change.
+    if has_stray_cr or content is :wrong or (content is :addition and is_unfinished) {
+      wrong_line = line
+      break
+    }
+
+    if content is :addition { additions += 1 }
+  }
+
+  with_chip("", () => {
+    write_file("log", text)
+    before = read_file_bytes("chip")
+    mark = if is_marked { " --mark 3" } else { "" }
+    if wrong_line is some(line) {
+      for command in ["play chip log{mark}", "forecast chip --log log --passes 1{mark}"] {
+        outcome = run_command(command)
+        expect outcome.exit_code == 2 and outcome.stderr.starts_with("gapring: line {line}: ")
+      }
+
+      expect read_file_bytes("chip") == before
+    } else {
+      expect printed("play chip log{mark}") == "played {additions.with_noun("commit")}, skipped 0\n"
+    }
+  })
+}
+
 const sample: List<Line> = [
   Line { first: 0, has_two: true, is_addition: true, value: 1 },
   Line { first: 1, has_two: false, is_addition: false, value: 16 },

@@ -77,15 +77,16 @@
   nothing. The next run plays them, against the pages as they are then.
 - A line is checked by itself, so an overflow that earlier lines make certain only stops the run when
   its turn comes. Lines that the mark skips are checked too, and the first wrong line is the one named.
-- A comment may hold any bytes. A `#` after spaces or tabs doesn't begin one, so that line is wrong.
-- A CR only counts as part of a line's ending, just before its LF.
+- A comment may hold any bytes but a stray CR. A `#` after spaces or tabs doesn't begin one, so that line is wrong.
+- Lines are numbered by their LFs. A CR that's the log's very last byte may still get its LF, so it's fine
+  in a comment or with `--mark`. Without `--mark`, it makes any other line wrong.
 - For the mark, two commits are the same if they have the same changes in the same order. The case of
   hex digits, zeros before a number and zeros at the end of a page's contents may differ. Changes
   that are left out count too, so runs with and without `--if-changed` can share a mark.
 - The rest of the mark's page is zeros, and a page with anything else there isn't a mark.
 - An earlier build's mark is only replaced by the log's next commit.
 - With `--mark`, `play` and `forecast` leave out any bytes after the last LF, even a comment, and say
-  "unfinished line".
+  "unfinished line". Those bytes are only checked for a stray CR.
 - A cut or wear that stops `play` as it finishes an earlier run's commit names the line that's next.
 - The upper limits on pages, the journal and endurance come from the widths of the fields on the chip.
   A page holds at most 4,096 bytes, since a whole chip is read into memory.

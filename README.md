@@ -35,7 +35,8 @@ the pages to a new one.
     gapring forecast chip --log day.log --mark 31  # play it over and over on a copy
 
 Each line of a log is one commit: changes as `write` takes them, between spaces or tabs. Lines end in LF
-or CRLF, and blank ones and those that begin with `#` are ignored. `play` checks the whole log first, and
+or CRLF, and blank ones and those that begin with `#` are ignored. A CR that's followed by any byte but LF
+makes its line wrong, even in a comment or an unfinished last line. `play` checks the whole log first, and
 writes nothing if a line is wrong whatever the pages hold. A cut, wear, damage or a count that would reach
 2^64 stops it at the line that it names, and earlier commits stay. With nothing to play, it does what
 `recover` does. The whole log is held in memory, at about 130 bytes for a line of two additions.
@@ -159,7 +160,8 @@ Changes and logs:
 - A commit that's refused, as wrong or for wear, changes nothing.
 - An addition gives the exact sum, and leaves the page's other bytes alone.
 - If a log passes its check, only an overflow can make one of its lines a wrong request. No line names the
-  mark or leaves no room for it.
+  mark or leaves no room for it, and no CR in it is followed by any byte but LF. Which wrong line is named
+  is only tested.
 - **A mark says just which commits were made.** Commit a log's lines in turn on a new chip, with a mark and
   no other writes, and cut any of them at any byte. After each restart, the mark is accepted, and counts the
   lines up to the last commit that happened. With `--if-changed`, the log's last line always writes the mark.

@@ -4,14 +4,18 @@ import ./layout { Layout }
 import ./mark { BadMark, Mark }
 import ./record { Page }
 import ./store { Store }
-import ./trouble { explained }
+import ./trouble { Complaint, explained }
 
 const spacing = ascii_set(" \t")
 
 // `line` counts all the file's lines from 1, and `mark` is of this commit and those before it.
 pub data Commit { line: Size, changes: List<Change>, mark: Mark }
 
-pub type Log { pub readonly commits: List<Commit>, pub readonly mark_page: Size? }
+pub type Log {
+  pub readonly commits: List<Commit>,
+  pub readonly mark_page: Size?,
+  pub readonly has_unfinished_line: Bool,
+}
   claim every at in 0..@commits.size { @commits[at].mark.count == at + 1 }
 
 // Whether the commit is right for this layout, and leaves room for the mark and doesn't name it.
@@ -36,19 +40,36 @@ pub spec fn Log.is_marked(self, layout: Layout, contents: [[u8]], count: Size) -
 }
 
 // Leaves out a last line that has no ending.
-pub fn finished_lines(text: [u8]) -> [u8] {
+fn finished_lines(text: [u8]) -> [u8] {
   last = text.find_last('\n') else return []
   text[..last + 1]
 }
 
-// Fails on the first line that's wrong whatever the pages hold.
+// The first CR that's followed by any byte but LF. One at the very end may still get its LF.
+fn find_stray_cr(text: [u8]) -> Size? {
+  for at in 0..text.size - 1 {
+    if text[at] == '\r' and text[at + 1] != '\n' { return at }
+  }
+
+  none
+}
+
+// Fails on the first line that's wrong whatever the pages hold. A marked log may still be being
+// written, so a last line with no ending is left out of it.
 pub fn Log.parse(text: [u8], layout: Layout, mark_page: Size? = none) -> Log {
   claim if succeeds { result.mark_page == mark_page and result.fits(layout) }
+  claim if succeeds {
+    every at in 1..text.size { text[at - 1] != '\r' or text[at] == '\n' }
+  }
 
   if mark_page is some(page) { mark.check_page(layout, page) }
 
+  stray_cr = find_stray_cr(text)
+  is_all_read = stray_cr is none and mark_page is none
+  lines = if is_all_read { text } else { finished_lines(text[..stray_cr else text.size]) }
+
   var commits = List<Commit>(), latest = Mark {}
-  for index, line in text.split_inclusive('\n') {
+  for index, line in lines.split_inclusive('\n') {
     words = words_in(line)
     if words.is_empty() { continue }
 
@@ -57,7 +78,13 @@ pub fn Log.parse(text: [u8], layout: Layout, mark_page: Size? = none) -> Log {
     commits.push(Commit { line: index + 1, changes, mark: latest })
   }
 
-  Log { commits, mark_page }
+  if stray_cr is not none {
+    line = lines.count(byte => byte == '\n') + 1
+    message = "line {line}: a CR isn't followed by LF, and lines have to end in LF or CRLF"
+    fail Complaint { trouble: :request, message }
+  }
+
+  Log { commits, mark_page, has_unfinished_line: lines.size < text.size }
 }
 
 // A comment has none.

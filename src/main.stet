@@ -8,7 +8,7 @@ import ./chip { Endurance }
 import ./forecast { forecast, forecast_log }
 import ./image { BadImage, Image, Loaded }
 import ./layout { Interval, JournalSize, Layout, PageCount, PageSize }
-import ./log { Log, finished_lines }
+import ./log { Log }
 import ./pace
 import ./player { Player }
 import ./report
@@ -121,11 +121,6 @@ fn write(path: Path, words: [Text], options: Write) {
 const unfinished_warning =
   "gapring: the log ends with an unfinished line, which is left for the next run"
 
-// A marked log may still be being written.
-fn playable_lines(text: [u8], mark: Size?) -> [u8] {
-  if mark is none { text } else { finished_lines(text) }
-}
-
 // Whether reading it may wait for another program. If it can't be looked at, reading it says why.
 fn is_stream(path: Path) -> Bool {
   found = io.stat(path) catch io.Error(_) { return false }
@@ -138,10 +133,9 @@ fn play(path: Path, log_path: Path, options: Play) {
   streamed = if is_stream(log_path) { io.read(log_path) } else { none }
   var chip = Image.open(path)
   text = streamed else io.read(log_path)
-  lines = playable_lines(text, options.mark)
-  log = Log.parse(lines, chip.engine.layout(), options.mark)
+  log = Log.parse(text, chip.engine.layout(), options.mark)
   skipped = log.played_on(chip.engine)
-  if lines.size < text.size { io.print_error(unfinished_warning) }
+  if log.has_unfinished_line { io.print_error(unfinished_warning) }
 
   chip.cut_power_after(options.cut_after)
   if skipped == log.commits.size { finish(edit chip) }
@@ -210,10 +204,8 @@ fn run_station(path: Path, shift: Shift) {
 fn run_forecast(path: Path, outlook: Outlook) {
   engine = image.snapshot(path)
   if outlook.log is some(file) {
-    text = io.read(file.path())
-    lines = playable_lines(text, outlook.mark)
-    log = Log.parse(lines, engine.layout(), outlook.mark)
-    if lines.size < text.size { io.print_error(unfinished_warning) }
+    log = Log.parse(io.read(file.path()), engine.layout(), outlook.mark)
+    if log.has_unfinished_line { io.print_error(unfinished_warning) }
     io.write_stdout(forecast_log(engine, log, outlook.passes, outlook.if_changed))
   } else {
     (kinds, seed) = (outlook.kinds else default_kinds, outlook.seed else default_seed)

@@ -122,8 +122,8 @@ test "however its lines end, a log is refused at its first wrong line or no comm
     has_stray_cr = ending is :cr and at < text.size and text[at] != '\n'
     if is_marked and is_unfinished and not has_stray_cr { break }
 
-    // Without an LF to come, a CR at the very end is part of the last change.
-    if has_stray_cr or content is :wrong or (content is :addition and is_unfinished) {
+    // Without an LF to come, a CR at the very end is part of the line, which only a comment allows.
+    if has_stray_cr or content is :wrong or (content is not :comment and is_unfinished) {
       wrong_line = line
       break
     }

@@ -24,6 +24,8 @@ pub fn Chip.new(endurance: Endurance, take slots: List<Slot>) -> Chip {
 // With none, the power stays on.
 pub fn Chip.cut_power_after(edit self, bytes: Size?) { @power_left = bytes }
 
+pub fn Chip.wear(self) -> List<Size> { @slots.map(slot => slot.wear) }
+
 pub fn Chip.writes_left(self, slot: Int) -> Size { @endurance - @slots[slot].wear }
 
 // Writes the bytes in order. After a cut, the rest of the slot is as it was.

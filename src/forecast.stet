@@ -1,4 +1,6 @@
 // How long a chip will last under the station's faults, or under a log's commits.
+import ./draft { Draft }
+import ./gauge { Gauge }
 import ./log { Log }
 import ./player { Player }
 import ./report
@@ -6,25 +8,30 @@ import ./station { Kinds, Station }
 import ./store { Store, WornOut }
 import ./trouble { Complaint, explained }
 
-// Runs the station on a chip that's only in memory, until it wears out or has counted `limit`
-// faults.
-pub fn forecast(take engine: Store, kinds: Kinds, seed: Int, limit: Size?) -> Text {
+// Follows the station's commits until the chip would wear out, or has counted `limit` faults.
+pub fn forecast(engine: Store, kinds: Kinds, seed: Int, limit: Size?) -> Text {
   var machine = Station.new(engine.layout(), kinds, seed), faults = 0
+  var draft = Draft.new(engine), gauge = Gauge.new(engine)
   while faults != limit {
-    engine.commit(machine.next_fault(engine), (_, _) => {}) catch WornOut(worn) {
-      return describe(engine, "slot {worn.slot} wears out after", faults)
+    pages = machine.next_pages()
+    for page in pages {
+      if not draft.add(page, 1) { fail station.Problem.count_full(page) }
+    }
+
+    if gauge.commit(pages) is some(slot) {
+      return describe(gauge, "slot {slot} wears out after", faults)
     }
 
     faults += 1
   }
 
-  describe(engine, "nothing wears out in", faults)
+  describe(gauge, "nothing wears out in", faults)
 }
 
-fn describe(engine: Store, outcome: Str, faults: Int) -> Text {
+fn describe(gauge: Gauge, outcome: Str, faults: Int) -> Text {
   "{outcome} {faults.with_noun("more fault", "more faults")}\n"
-    + "a total at a fixed address would last for {engine.chip.endurance.with_commas()} in all\n"
-    + report.summary(engine)
+    + "a total at a fixed address would last for {gauge.endurance.with_commas()} in all\n"
+    + report.summary(gauge.wear, gauge.endurance)
 }
 
 // Plays the whole log over and over on a chip that's only in memory, whatever its mark holds, until
@@ -63,5 +70,5 @@ fn play_unless_worn(edit player: Player, at: Size, edit engine: Store) -> Size? 
 fn describe_passes(engine: Store, outcome: Str, commits: Int, passes: Int) -> Text {
   "{outcome} {commits.with_noun("more commit")}\n"
     + "that is {passes.with_noun("whole pass", "whole passes")} of the log\n"
-    + report.summary(engine)
+    + report.summary(engine.chip.wear(), engine.chip.endurance)
 }

@@ -6,6 +6,8 @@ import ./store { WornOut }
 
 const small = Layout { pages: 12, page_size: 8, journal: 8, gap_every: 4 }
 
+fn summary_of(engine: Store) -> Text { report.summary(engine.chip.wear(), engine.chip.endurance) }
+
 test "the forecast comes true, and the chip outlasts a fixed address" {
   var engine = new_store(small, endurance: 2000), machine = Station.new(small, 3, 1), faults = 0
   predicted = forecast(engine, 3, 1, none)
@@ -15,7 +17,7 @@ test "the forecast comes true, and the chip outlasts a fixed address" {
   }
 
   expect predicted.contains(" wears out after {faults.with_commas()} more faults\n")
-  expect predicted.ends_with(report.summary(engine))
+  expect predicted.ends_with(summary_of(engine))
   expect faults > 4 * 2000
 
   // It dies with over nine tenths of all its slots' life used.
@@ -69,7 +71,7 @@ fn run_station(take engine: Store, kinds: Kinds, seed: Int, limit: Size?) -> Tex
 
   "{ending} {faults.with_noun("more fault")}\n"
     + "a total at a fixed address would last for {engine.chip.endurance} in all\n"
-    + report.summary(engine)
+    + summary_of(engine)
 }
 
 fn run_log(take engine: Store, log: Log, limit: Size?, if_changed: Bool) -> Text {
@@ -92,7 +94,7 @@ fn run_log(take engine: Store, log: Log, limit: Size?, if_changed: Bool) -> Text
 
   "{ending} {made.with_noun("more commit")}\n"
     + "that is {(made / log.commits.size).with_noun("whole pass", "whole passes")} of the log\n"
-    + report.summary(engine)
+    + summary_of(engine)
 }
 
 test "the station's forecast is just what the engine does" (

@@ -1,11 +1,16 @@
 // The wear on every slot, as text.
 import unicode
+import ./chip { Endurance }
 import ./store { DamagedPage, Store }
 
 const bar_width = 30
 
 pub fn report(engine: Store) -> Text {
-  heading(engine) + "\n" + slot_table(engine) + "\n" + summary(engine)
+  heading(engine)
+    + "\n"
+    + slot_table(engine)
+    + "\n"
+    + summary(engine.chip.wear(), engine.chip.endurance)
 }
 
 fn heading(engine: Store) -> Text {
@@ -28,7 +33,7 @@ fn heading(engine: Store) -> Text {
 }
 
 fn slot_table(engine: Store) -> Text {
-  most = most_wear(engine)
+  most = most_of(engine.chip.wear())
   var rows: List<List<Text>> = [["slot", "holds", "wear"]]
   for index, slot in engine.chip.slots {
     var row: List<Text> = ["{index}", occupant(engine, index), slot.wear.with_commas()]
@@ -48,14 +53,11 @@ fn occupant(engine: Store, slot: Int) -> Text {
   "page {place}"
 }
 
-pub fn summary(engine: Store) -> Text {
-  slots = engine.chip.slots
-  least = slots.map(slot => slot.wear).min() else panic("a chip has slots")
-  mean = F64(slots.sum(slot => Int(slot.wear))) / F64(slots.size)
+pub fn summary(wear: [Size], endurance: Endurance) -> Text {
+  least = wear.min() else panic("a chip has slots")
+  mean = F64(wear.sum(count => Int(count))) / F64(wear.size)
   "wear: least {least.with_commas()}, mean {mean.to_fixed(0).with_commas()}"
-    + ", most {most_wear(engine).with_commas()}, of {engine.chip.endurance.with_commas()} tolerated\n"
+    + ", most {most_of(wear).with_commas()}, of {endurance.with_commas()} tolerated\n"
 }
 
-fn most_wear(engine: Store) -> Size {
-  engine.chip.slots.map(slot => slot.wear).max() else panic("a chip has slots")
-}
+fn most_of(wear: [Size]) -> Size { wear.max() else panic("a chip has slots") }

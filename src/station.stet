@@ -31,10 +31,13 @@ pub fn Station.new(layout: Layout, kinds: Kinds, seed: Int) -> Station {
   Station { kinds, rng: random.new(seed) }
 }
 
-// The commit that counts one more fault, of a random kind.
+// The pages that count one more fault, of a random kind.
+pub fn Station.next_pages(edit self) -> [Size; 2] { [0, Size(1 + @rng.below(@kinds))] }
+
+// The commit that adds one to each of those.
 pub fn Station.next_fault(edit self, engine: Store) -> List<Page> {
-  kind = 1 + @rng.below(@kinds)
-  [incremented(engine, 0), incremented(engine, Size(kind))]
+  [total, kind] = @next_pages()
+  [incremented(engine, total), incremented(engine, kind)]
 }
 
 fn incremented(engine: Store, number: Size) -> Page {

@@ -1,6 +1,6 @@
 // The pages as a forecast's changes leave them, which decides what overflows and what's unchanged.
 // There's no taking a change back, since a forecast ends at the first commit that isn't made.
-import ./change { count_size }
+import ./change { BadChange, Change, count_size }
 import ./store { DamagedPage, Store }
 
 // A page is none until it's first needed, and may lack the zeros at its end.
@@ -8,6 +8,34 @@ pub type Draft { engine: read Store, pages: List<List<u8>?> }
 
 pub fn Draft.new(engine: Store) -> Draft {
   Draft { engine, pages: List.filled(engine.layout().pages, none) }
+}
+
+// Returns whether the change alters its page.
+pub fn Draft.apply(edit self, given: Change) -> Bool {
+  match given.action {
+    :set(contents) => @set(given.page, contents)
+    :add(amount) => {
+      if not @add(given.page, amount) { fail BadChange.overflow(given.page) }
+      amount != 0
+    }
+  }
+}
+
+fn Draft.set(edit self, number: Size, contents: [u8]) -> Bool {
+  edit held = @page(number) catch DamagedPage(_) {
+    @pages[number] = copy contents
+    return true
+  }
+
+  is_altered = not is_same_once_padded(held, contents)
+  held.clear()
+  held.extend(contents)
+  is_altered
+}
+
+fn is_same_once_padded(first: [u8], second: [u8]) -> Bool {
+  (short, long) = if first.size < second.size { (first, second) } else { (second, first) }
+  long.starts_with(short) and long[short.size..].all(byte => byte == 0)
 }
 
 // Returns false if the sum doesn't fit.

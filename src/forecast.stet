@@ -1,11 +1,12 @@
-// How long a chip will last under the station's faults, or under a log's commits.
+// How long a chip will last under the station's faults, or under a log's commits. The engine would
+// take minutes to make them all, so a Gauge counts their wear and a Draft follows their pages.
+import ./change
 import ./draft { Draft }
 import ./gauge { Gauge }
 import ./log { Log }
-import ./player { Player }
 import ./report
 import ./station { Kinds, Station }
-import ./store { Store, WornOut }
+import ./store { Store }
 import ./trouble { Complaint, explained }
 
 // Follows the station's commits until the chip would wear out, or has counted `limit` faults.
@@ -34,22 +35,18 @@ fn describe(gauge: Gauge, outcome: Str, faults: Int) -> Text {
     + report.summary(gauge.wear, gauge.endurance)
 }
 
-// Plays the whole log over and over on a chip that's only in memory, whatever its mark holds, until
-// it wears out or `limit` passes are done. Each pass is one run of `play`.
-pub fn forecast_log(take engine: Store, log: Log, limit: Size?, if_changed: Bool) -> Text {
+// Follows the whole log over and over, whatever its mark holds, until the chip would wear out or
+// `limit` passes are done. Each pass is one run of `play`.
+pub fn forecast_log(engine: Store, log: Log, limit: Size?, if_changed: Bool) -> Text {
   if log.commits.is_empty() {
     fail Complaint { trouble: :request, message: "the log has no commits" }
   }
 
-  var passes = 0, commits = 0
+  var rehearsal = Rehearsal.new(engine, log, if_changed), passes = 0, commits = 0
   while passes != limit {
-    var player = Player.new(log, if_changed)
     for at in 0..log.commits.size {
-      worn =
-        explained(() => play_unless_worn(edit player, at, edit engine), line: log.commits[at].line)
-
-      if worn is some(slot) {
-        return describe_passes(engine, "slot {slot} wears out after", commits, passes)
+      if explained(() => rehearsal.play(at), line: log.commits[at].line) is some(slot) {
+        return describe_passes(rehearsal.gauge, "slot {slot} wears out after", commits, passes)
       }
 
       commits += 1
@@ -58,17 +55,49 @@ pub fn forecast_log(take engine: Store, log: Log, limit: Size?, if_changed: Bool
     passes += 1
   }
 
-  describe_passes(engine, "nothing wears out in", commits, passes)
+  describe_passes(rehearsal.gauge, "nothing wears out in", commits, passes)
 }
 
-// Returns the slot that's too worn, if the commit is refused for wear.
-fn play_unless_worn(edit player: Player, at: Size, edit engine: Store) -> Size? {
-  player.play(at, edit engine, (_, _) => {}) catch WornOut(worn) { return worn.slot }
-  none
-}
-
-fn describe_passes(engine: Store, outcome: Str, commits: Int, passes: Int) -> Text {
+fn describe_passes(gauge: Gauge, outcome: Str, commits: Int, passes: Int) -> Text {
   "{outcome} {commits.with_noun("more commit")}\n"
     + "that is {passes.with_noun("whole pass", "whole passes")} of the log\n"
-    + report.summary(engine.chip.wear(), engine.chip.endurance)
+    + report.summary(gauge.wear, gauge.endurance)
+}
+
+// What a Player would do with a log, on a gauge in place of the chip.
+type Rehearsal {
+  engine: read Store,
+  log: read Log,
+  if_changed: Bool,
+  draft: Draft,
+  gauge: Gauge,
+  is_mark_behind: Bool = false,
+  pages: List<Size> = [],  // It's only kept so that a line needn't allocate.
+}
+
+fn Rehearsal.new(engine: Store, log: Log, if_changed: Bool) -> Rehearsal {
+  Rehearsal { engine, log, if_changed, draft: Draft.new(engine), gauge: Gauge.new(engine) }
+}
+
+// Returns the slot that's too worn, if that stops the run at this commit.
+fn Rehearsal.play(edit self, at: Size) -> Size? {
+  changes = @log.commits[at].changes
+  @pages.clear()
+  for given in changes {
+    is_altered = @draft.apply(given)
+    if is_altered or not @if_changed { @pages.push(given.page) }
+  }
+
+  can_mark_wait = @pages.is_empty() and at + 1 < @log.commits.size
+  if @log.mark_page is some(page) and not can_mark_wait { @pages.push(page) }
+
+  // Wear only refuses an empty commit if no commit can be made, so the engine is still up to date.
+  if @gauge.commit(@pages) is some(slot)
+      and (not @pages.is_empty() or change.names_unfinished(changes, @engine)) {
+    if @is_mark_behind and @log.mark_page is some(page) { _ = @gauge.commit([page]) }
+    return slot
+  }
+
+  @is_mark_behind = @pages.is_empty()
+  none
 }

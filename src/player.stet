@@ -1,4 +1,4 @@
-// One run through a log's commits, on a real chip or on a forecast's copy.
+// One run through a log's commits. A forecast's Rehearsal has to make the same choices.
 import ./change
 import ./chip { Chip }
 import ./log { Log }

@@ -24,7 +24,7 @@
 11. With `--mark`, each commit of a log is made exactly once and in order, however often `play` is cut,
     killed, repeated or run twice at once.
 12. No addition that was reported as done is lost, even when runs overlap.
-13. `forecast --log` gives exactly how many commits the chip would really take.
+13. `forecast` gives exactly how many commits or faults the chip would really take.
 14. With `--if-changed`, a change that alters nothing is never written.
 15. A change that alters its page is never left out.
 16. A mark tells its log from another, whatever checksums their records carry.

@@ -18,9 +18,10 @@ Build it with `stet build`, and put tmp/main on your PATH as `gapring`.
 
     gapring station chip --faults 5000   # count faults in pages 0 to 3, one commit each
     gapring report chip                  # the wear on every slot
-    gapring forecast chip                # run the station on a copy until it wears out
+    gapring forecast chip                # how many more faults it would take to wear out
 
 The forecast is about 1,150,000 faults, where a counter at a fixed address would last for 100,000.
+It leaves the chip alone, and works through some 30 million commits a second.
 `gapring COMMAND --help` lists the options. The exit code is 1 for a file error, 2 for a wrong
 request, 3 for a power cut, 4 for a worn-out slot and 5 for damage.
 
@@ -32,14 +33,14 @@ the pages to a new one.
 ## A station's own log
 
     gapring play chip day.log --mark 31            # prints: played 2 commits, skipped 0
-    gapring forecast chip --log day.log --mark 31  # play it over and over on a copy
+    gapring forecast chip --log day.log --mark 31  # how long it would last under this log
 
 Each line of a log is one commit: changes as `write` takes them, between spaces or tabs. Lines end in LF
 or CRLF, and blank ones and those that begin with `#` are ignored. A CR that's followed by any byte but LF
 makes its line wrong, even in a comment or an unfinished last line. `play` checks the whole log first, and
 writes nothing if a line is wrong whatever the pages hold. A cut, wear, damage or a count that would reach
 2^64 stops it at the line that it names, and earlier commits stay. With nothing to play, it does what
-`recover` does. The whole log is held in memory, at about 130 bytes for a line of two additions.
+`recover` does. The whole log is held in memory, at about 140 bytes for a line of two additions.
 It may come through a pipe, as `/dev/stdin`, and other commands can use the chip until that has ended.
 
 With `--mark PAGE`, each commit also writes that page, which counts the commits made (8 bytes) and has
@@ -116,9 +117,10 @@ chip, but warns that it may wear out early, and names the pace that it would hav
 Each slot is 35 bytes longer than a page, for the journal's fields and a hash. Chips from earlier builds
 are still read. But those builds take this one's slots for damage, so don't go back to them.
 
-In src/, start with rotation.stet, plan.stet and recovery.stet. store.stet is the engine, chip.stet
-the simulated chip, and image.stet its file. change.stet, log.stet and mark.stet turn what the user
-writes into commits, and player.stet makes a log's. promise.stet states the main proofs as short
+In src/, start with rotation.stet, plan.stet and recovery.stet. store.stet is the engine, chip.stet the
+simulated chip, and image.stet its file. change.stet, log.stet and mark.stet turn what the user writes
+into commits, and player.stet makes a log's. forecast.stet doesn't run the engine, but counts its writes
+with gauge.stet and follows its pages with draft.stet. promise.stet states the main proofs as short
 programs. They rest on soundness.stet, which says what a chip is like after any cut, and on steps.stet,
 which shows that each write keeps it so.
 
@@ -214,10 +216,13 @@ It's proved that the chip is refused if either of the last two checks fails, how
   model, as a log grows by any bytes and runs are cut, killed, overlap or meet a failing disk. That runs
   which overlap lose no addition. That `forecast --log` gives the commits, the slot and the wear that
   `play` then reaches, on small generated chips that a cut may have left unfinished.
+- **Forecasts.** That the station's and a log's are just what the engine does when it makes each commit, on
+  small generated chips with cut commits, uneven wear, nearly full counts or a damaged page. That long
+  ones come within seconds.
 - **Pipes.** That no run holds the chip while it waits for a piped log, or for its output to be read.
 - **`--if-changed`.** That `play --mark` still makes each commit once through cuts, kills, disk faults and
   overlapping runs, and that a line which a finished run left out isn't played later. That without a mark,
   the file is as if just the changes that alter a plain model had been given. That a `write` with nothing
   left survives a power loss, and that `forecast` gives what a `play` of each pass then reaches.
-- The command line, the station, the forecast, that the records' bytes are as documented, and that an
-  earlier build's file is still read.
+- The command line, the station, that the records' bytes are as documented, and that an earlier build's
+  file and marks are still read.

@@ -77,7 +77,8 @@
   nothing. The next run plays them, against the pages as they are then.
 - A line is checked by itself, so an overflow that earlier lines make certain only stops the run when
   its turn comes. Lines that the mark skips are checked too, and the first wrong line is the one named.
-- A comment may hold any bytes but a stray CR. A `#` after spaces or tabs doesn't begin one, so that line is wrong.
+- A comment may hold any bytes but a stray CR. A `#` after spaces or tabs doesn't begin one, so that line
+  is wrong.
 - Lines are numbered by their LFs. A CR that's the log's very last byte may still get its LF, so it's fine
   in a comment or with `--mark`. Without `--mark`, it makes any other line wrong.
 - For the mark, two commits are the same if they have the same changes in the same order. The case of

@@ -64,6 +64,7 @@ pub fn Log.parse(text: [u8], layout: Layout, mark_page: Size? = none) -> Log {
 
   if mark_page is some(page) { mark.check_page(layout, page) }
 
+  // The lines before a stray CR's are checked first, since one of them may be wrong too.
   stray_cr = find_stray_cr(text)
   is_all_read = stray_cr is none and mark_page is none
   lines = if is_all_read { text } else { finished_lines(text[..stray_cr else text.size]) }

@@ -4,31 +4,16 @@ import server/scenarios {
   CommandResult, check_all_or_nothing, check_concurrent, read_file_bytes, run_command, write_file,
 }
 import ./chip { PowerCut }
+import ./commands {
+  chip_bytes, expect_warning, failure, on_new_machine, printed, small_chip, unfinished_line,
+  wide_chip, with_chip,
+}
 import ./helpers { Change, Shape, commit, contents, new_store, page, restarted }
 import ./record { Page }
 import ./store { Store }
 
-fn printed(command: Str) -> Text {
-  outcome = run_command(command)
-  expect outcome.exit_code == 0 and outcome.stderr == ""
-  outcome.stdout
-}
-
-fn failure(exit_code: Int, message: Str) -> CommandResult {
-  CommandResult { exit_code, stderr: "gapring: {message}\n" }
-}
-
-// Runs the scene with a file named chip. Its slots are 43 bytes, and the gap moves after each
-// write.
-fn with_chip(scene: fn()) {
-  scenarios.run(main, autostart: false, () => {
-    _ = printed("format chip --pages 3 --page-size 8 --journal 8 --gap-every 1")
-    scene()
-  })
-}
-
 test "pages are written and read" with scenarios {
-  with_chip(() => {
+  with_chip(small_chip, () => {
     expect printed("write chip 2=C0ffee 0=0102030405060708") == ""
     expect printed("read chip") == "0=0102030405060708\n1=0000000000000000\n2=c0ffee0000000000\n"
     expect printed("write chip 0=") == ""
@@ -37,7 +22,7 @@ test "pages are written and read" with scenarios {
 }
 
 test "an addition counts on from the station, and can share a commit" with scenarios {
-  with_chip(() => {
+  with_chip(small_chip, () => {
     _ = printed("station chip --kinds 1 --faults 3")
     expect printed("write chip 1+255 2=ab") == ""
     expect printed("read chip") == "0=0000000000000003\n1=0000000000000102\n2=ab00000000000000\n"
@@ -45,36 +30,31 @@ test "an addition counts on from the station, and can share a commit" with scena
   })
 }
 
-// Flips a bit in a slot of the chip that `with_chip` makes.
+// Flips a bit in a slot of a `small_chip`.
 fn damage_slot(slot: Int) {
-  var bytes = read_file_bytes("chip") else panic("it was just made")
+  var bytes = chip_bytes()
   bytes[32 + slot * 47 + 18] ^= 1
   write_file("chip", bytes)
 }
 
 test "an addition that can't be made writes nothing" with scenarios {
-  with_chip(() => {
+  with_chip(small_chip, () => {
     _ = printed("write chip 1+18446744073709551614")
     _ = printed("write chip 1+1")
     damage_slot(0)
-    before = read_file_bytes("chip")
+    before = chip_bytes()
     expect run_command("write chip 2=01 1+1")
       == failure(2, "the count in page 1 can't go that high")
     expect run_command("write chip 2=01 0+1") == failure(5, "page 0 is damaged")
     expect run_command("write chip 0+1 0=01") == failure(2, "page 0 is given twice")
     expect run_command("write chip 0+1 3+1") == failure(2, "there's no page 3: the last is 2")
-    expect read_file_bytes("chip") == before
+    expect chip_bytes() == before
 
     _ = printed("format narrow --page-size 7")
     expect run_command("write narrow 0=01 1+1")
       == failure(2, "page 1 is too small for a count, which takes 8 bytes")
     expect printed("read narrow 0") == "0=00000000000000\n"
   })
-}
-
-fn expect_warning(command: Str, advice: Str = "") {
-  warning = "gapring: the chip may wear out early, before a busy page has gone round it{advice}\n"
-  expect run_command(command) == CommandResult { exit_code: 0, stderr: warning }
 }
 
 fn new_small_report(interval: Str, endurance: Int) -> Text {
@@ -99,7 +79,7 @@ fn new_small_report(interval: Str, endurance: Int) -> Text {
 
 // With a move every 2 writes, a round wears each of these 8 slots 48 times.
 test "format fits the pace to the chip" with scenarios {
-  scenarios.run(main, autostart: false, () => {
+  on_new_machine(() => {
     expect printed("format a --pages 3 --page-size 1 --journal 4 --endurance 96") == ""
     expect printed("report a") == new_small_report("2 writes", 96)
     expect printed("format b --pages 3 --page-size 1 --journal 4 --endurance 95") == ""
@@ -110,7 +90,7 @@ test "format fits the pace to the chip" with scenarios {
 }
 
 test "format warns of a chip that will wear out early, and still makes it" with scenarios {
-  scenarios.run(main, autostart: false, () => {
+  on_new_machine(() => {
     options = "--pages 3 --page-size 1 --journal 4 --gap-every 2"
     expect_warning("format c {options} --endurance 47", ": try --gap-every 1")
     expect printed("report c") == new_small_report("2 writes", 47)
@@ -147,20 +127,20 @@ test "a busy page visits every slot of any chip that has the life for it" (
   set_time_limit(120s)
   Frail { pages, journal, interval, spare, busy } = chip
   endurance = 4 * (pages + journal + 1) * (interval + 1) + spare
-  scenarios.run(main, autostart: false, () => {
+  on_new_machine(() => {
     options = "--pages {pages} --page-size 1 --journal {journal} --endurance {endurance}"
     _ = printed(
       "format chip {options}" + if is_pace_given { " --gap-every {interval}" } else { "" }
     )
-    gap_every = read_file_bytes("chip")?.be32(20) else panic("the label has the pace")
+    gap_every = chip_bytes().be32(20) else panic("the label has the pace")
     layout = Layout { pages, page_size: 1, journal, gap_every }
     expect does_a_busy_page_go_round(layout, endurance, busy % pages)
   })
 }
 
 test "a wrong request is refused, and leaves the file alone" with scenarios {
-  with_chip(() => {
-    before = read_file_bytes("chip")
+  with_chip(small_chip, () => {
+    before = chip_bytes()
     for change in ["1", "1=f", "1=zz", "=00", "x=00", "99999999999999999999=00"] {
       expect run_command("write chip 0=01 {change}")
         == failure(2, "change 2 isn't PAGE=HEX, such as 3=00ff, or PAGE+N, such as 3+1")
@@ -176,12 +156,12 @@ test "a wrong request is refused, and leaves the file alone" with scenarios {
     expect run_command("format chip").exit_code == 1
     expect run_command("format other --gap-every 0").exit_code == 2
     expect run_command("write other 0=00") == failure(1, "\"other\": no such file or folder")
-    expect read_file_bytes("chip") == before and read_file_bytes("other") is none
+    expect chip_bytes() == before and read_file_bytes("other") is none
   })
 }
 
 test "a commit happens with the last byte of its last entry" with scenarios {
-  with_chip(() => {
+  with_chip(small_chip, () => {
     expect run_command("write chip 0=aa 1=bb --cut-after 85") == failure(3, "the power was cut")
     expect printed("read chip 0 1") == "0=0000000000000000\n1=0000000000000000\n"
 
@@ -196,20 +176,20 @@ test "a commit happens with the last byte of its last entry" with scenarios {
 }
 
 test "wear is kept between runs, and looking at a chip doesn't wear it" with scenarios {
-  with_chip(() => {
+  with_chip(small_chip, () => {
     for _ in 0..3 { _ = printed("write chip 1=01") }
     _ = run_command("write chip 1=02 --cut-after 44")
-    before = read_file_bytes("chip")
+    before = chip_bytes()
 
     expect printed("report chip").contains("\n   1  page 1        4  #")
     _ = printed("read chip")
     expect printed("forecast chip --kinds 2 --faults 9").starts_with("nothing wears out in 9 more")
-    expect read_file_bytes("chip") == before
+    expect chip_bytes() == before
   })
 }
 
 test "the station's counts carry on from one run to the next" with scenarios {
-  with_chip(() => {
+  with_chip(small_chip, () => {
     expect printed("station chip --kinds 1 --faults 30") == "fault 1: 30\ntotal: 30\n"
     expect run_command("station chip --kinds 1 --cut-after 90") == failure(3, "the power was cut")
     expect printed("station chip --kinds 1 --faults 0") == "fault 1: 31\ntotal: 31\n"
@@ -218,7 +198,7 @@ test "the station's counts carry on from one run to the next" with scenarios {
 }
 
 test "a worn-out chip refuses the commit, and can still be read" with scenarios {
-  with_chip(() => {
+  with_chip(small_chip, () => {
     expect_warning("format frail --page-size 1 --gap-every 16 --endurance 1", ": try --gap-every 1")
     _ = printed("write frail 5=01")
     expect run_command("write frail 5=02")
@@ -229,7 +209,7 @@ test "a worn-out chip refuses the commit, and can still be read" with scenarios 
 
 // The cut comes in page 1's own slot, and uses up the last write that it tolerates.
 test "a recovery that wear stops doesn't deny the commit" with scenarios {
-  scenarios.run(main, autostart: false, () => {
+  on_new_machine(() => {
     expect_warning("format chip --pages 2 --page-size 1 --journal 8 --endurance 1")
     expect run_command("write chip 1=03 --cut-after 40") == failure(3, "the power was cut")
     expect run_command("recover chip")
@@ -246,7 +226,7 @@ fn expect_no_false_denial(command: Str, pages: Str) {
 
 test "after any cut on a frail chip, a commit is denied only if it isn't there" with scenarios {
   (endurance, cut) = (each(1..=2), each(0..8) * 36 + 4)
-  scenarios.run(main, autostart: false, () => {
+  on_new_machine(() => {
     expect_warning(
       "format chip --pages 2 --page-size 1 --journal 8 --gap-every 1 --endurance {endurance}"
     )
@@ -257,8 +237,8 @@ test "after any cut on a frail chip, a commit is denied only if it isn't there" 
 }
 
 test "damage is reported, and the other pages are still printed" with scenarios {
-  with_chip(() => {
-    var bytes = read_file_bytes("chip") else panic("it was just made")
+  with_chip(small_chip, () => {
+    var bytes = chip_bytes()
     bytes[50] ^= 1
     write_file("chip", bytes)
     expect run_command("read chip 0 1")
@@ -270,9 +250,9 @@ test "damage is reported, and the other pages are still printed" with scenarios 
 }
 
 test "a damaged wear count stops commits and the report, but not reading" with scenarios {
-  with_chip(() => {
+  with_chip(small_chip, () => {
     _ = printed("write chip 1=aa")
-    var bytes = read_file_bytes("chip") else panic("it was just made")
+    var bytes = chip_bytes()
     bytes[32 + 11 * 47] ^= 1  // The last slot's count is now over 16 million.
     write_file("chip", bytes)
 
@@ -282,7 +262,7 @@ test "a damaged wear count stops commits and the report, but not reading" with s
       expect run_command(command) == damage
     }
 
-    expect read_file_bytes("chip") == bytes
+    expect chip_bytes() == bytes
   })
 }
 
@@ -290,9 +270,9 @@ test "a damaged wear count stops commits and the report, but not reading" with s
 test "any damage within one cell of the file costs at most the page in it" with scenarios {
   set_time_limit(120s)
   slot = each(0..12)
-  with_chip(() => {
+  with_chip(small_chip, () => {
     for changes in ["0=aa 1=01", "1=bb 2=02", "2=cc 0=aa"] { _ = printed("write chip {changes}") }
-    whole = read_file_bytes("chip") else panic("it was just made")
+    whole = chip_bytes()
     pages = printed("read chip")
     others = pages.lines().filter(line => not line.starts_with("{slot}=")).join("\n") + "\n"
 
@@ -313,7 +293,7 @@ const lost_commit = "gapring: the last commit is lost, since only part of it is 
 
 // The cut comes once page 0 is in its own slot, and then the entry of page 1 is damaged.
 test "a cut and one damaged entry don't hide the other pages" with scenarios {
-  scenarios.run(main, autostart: false, () => {
+  on_new_machine(() => {
     _ = printed("format s --pages 8 --page-size 1")
     _ = printed("write s 0=0a 1=0b 5=0c")
     expect run_command("write s 0=aa 1=bb --cut-after 108") == failure(3, "the power was cut")
@@ -345,7 +325,7 @@ fn write_to_both(edit twin: Store, pages: [Page], cut_after: Size) {
 
 // Damages each slot of the file in turn. `earlier` is the pages before the commit that was cut.
 fn expect_the_other_pages(twin: Store, earlier: [List<u8>], unfinished: [Page]) {
-  whole = read_file_bytes("chip") else panic("it was just made")
+  whole = chip_bytes()
   for slot, held in twin.chip.slots {
     var bytes = copy whole
     bytes[32 + slot * (4 + held.bytes.size) + 16] ^= 1
@@ -375,14 +355,14 @@ test "after any cut, one damaged slot hides only its page and those of the unfin
 ) with scenarios {
   set_time_limit(120s)
   layout = shape.layout()
-  scenarios.run(main, autostart: false, () => {
+  on_new_machine(() => {
     options = "--pages {layout.pages} --journal {layout.journal} --gap-every {layout.gap_every}"
     _ = printed("format chip --page-size 2 {options}")
     var twin = new_store(layout)
     for change in changes.first_items(20) { write_to_both(edit twin, change.pages(layout), 9999) }
 
     // The cuts come before and inside each write of an entry or a page, and of the first move.
-    before = read_file_bytes("chip") else panic("it was just made")
+    before = chip_bytes()
     pages = last.pages(layout)
     for halves in 0..=4 * pages.size + 4 {
       write_file("chip", before)
@@ -395,9 +375,9 @@ test "after any cut, one damaged slot hides only its page and those of the unfin
 
 test "a chip that could only show half a commit can only be read, and is left alone"
     with scenarios {
-  with_chip(() => {
+  with_chip(small_chip, () => {
     expect run_command("write chip 0=aa 1=bb --cut-after 129") == failure(3, "the power was cut")
-    var bytes = read_file_bytes("chip") else panic("it was just made")
+    var bytes = chip_bytes()
     bytes[32 + 4 * 47 + 20] ^= 1  // Slot 4 has the entry of page 1.
     write_file("chip", bytes)
 
@@ -414,7 +394,7 @@ test "a chip that could only show half a commit can only be read, and is left al
       expect run_command("{command} chip") == refusal
     }
 
-    expect read_file_bytes("chip") == bytes
+    expect chip_bytes() == bytes
 
     // Damage to the whole cell takes its wear count too.
     bytes[32 + 4 * 47] ^= 1
@@ -432,13 +412,12 @@ test "a chip that could only show half a commit can only be read, and is left al
 // The abandoned commit's entry for page 1 is in slot 13, and the gap takes that slot before the
 // journal can write over it. Then all that the journal has of the next two commits is damaged.
 test "an abandoned commit's entry isn't shown as part of later commits" with scenarios {
-  scenarios.run(main, autostart: false, () => {
-    _ = printed("format chip --pages 4 --page-size 1 --journal 14 --gap-every 1")
+  with_chip("--pages 4 --page-size 1 --journal 14 --gap-every 1", () => {
     for _ in 0..4 { _ = printed("write chip 3=01") }
     expect run_command("write chip 0=aa 1=00 2=aa --cut-after 72").exit_code == 3
     _ = printed("write chip 0=bb")
     expect run_command("write chip 0=cc 1=cc --cut-after 144").exit_code == 3
-    var bytes = read_file_bytes("chip") else panic("it was just made")
+    var bytes = chip_bytes()
     for slot in [12, 14, 15, 16] { bytes[32 + slot * 40 + 16] ^= 1 }
     write_file("chip", bytes)
 
@@ -454,26 +433,25 @@ test "an abandoned commit's entry isn't shown as part of later commits" with sce
 }
 
 test "the station doesn't count on from a damaged page" with scenarios {
-  with_chip(() => {
-    var bytes = read_file_bytes("chip") else panic("it was just made")
+  with_chip(small_chip, () => {
+    var bytes = chip_bytes()
     bytes[50] ^= 1
     write_file("chip", bytes)
     expect run_command("station chip --kinds 2") == failure(5, "page 0 is damaged")
-    expect read_file_bytes("chip") == bytes
+    expect chip_bytes() == bytes
   })
 }
 
 // Page 2 has moved, and the next move has reused its old slot, when the note of its move is
 // damaged.
 test "a page isn't lost with the note of its move" with scenarios {
-  scenarios.run(main, autostart: false, () => {
-    _ = printed("format chip --pages 3 --page-size 1 --journal 8 --gap-every 1")
+  with_chip("--pages 3 --page-size 1 --journal 8 --gap-every 1", () => {
     for changes in ["2=77", "0=01", "0=01 1=01", "0=01 1=01", "0=01 1=01"] {
       _ = printed("write chip {changes}")
     }
 
     expect run_command("write chip 0=aa 1=bb --cut-after 252") == failure(3, "the power was cut")
-    var bytes = read_file_bytes("chip") else panic("it was just made")
+    var bytes = chip_bytes()
     bytes[281] ^= 1
     write_file("chip", bytes)
 
@@ -486,11 +464,10 @@ test "a page isn't lost with the note of its move" with scenarios {
 // Page 2 has moved and then been written, when the note of that move and the entry of that write
 // are both damaged. Its old slot, now the gap, still has what it held before.
 test "a page's old slot isn't read when its new one is newer" with scenarios {
-  scenarios.run(main, autostart: false, () => {
-    _ = printed("format chip --pages 3 --page-size 1 --journal 4 --gap-every 2")
+  with_chip("--pages 3 --page-size 1 --journal 4 --gap-every 2", () => {
     for value in 0..10 { _ = printed("write chip 2=0{value}") }
     _ = printed("write chip 2=ff")
-    var bytes = read_file_bytes("chip") else panic("it was just made")
+    var bytes = chip_bytes()
     for slot in [6, 7] { bytes[32 + slot * 40 + 16] ^= 1 }
     write_file("chip", bytes)
 
@@ -502,8 +479,7 @@ test "a page's old slot isn't read when its new one is newer" with scenarios {
 
 // Each value is a byte and its CRC-32C. The damage is to the first commit's entry for page 0.
 test "two commits that were cut aren't joined when their records carry checksums" with scenarios {
-  scenarios.run(main, autostart: false, () => {
-    _ = printed("format chip")
+  with_chip("", () => {
     zeros = printed("read chip 0 1")
     expect run_command("write chip 0=0152d016a0 1=02a62346b3 --cut-after 134").exit_code == 3
     var bytes = chip_bytes()
@@ -522,8 +498,7 @@ fn long_records(value: u8) -> Text {
 }
 
 test "a lost sector doesn't bring back an old record that carries a checksum" with scenarios {
-  scenarios.run(main, autostart: false, () => {
-    _ = printed("format chip --pages 4 --page-size 2048 --journal 8 --gap-every 1000")
+  with_chip("--pages 4 --page-size 2048 --journal 8 --gap-every 1000", () => {
     for value in 1..=4 { _ = printed("write chip {long_records(u8(value))}") }
     (fourth, pages) = (chip_bytes(), printed("read chip 0 1"))
     expect run_command("write chip {long_records(5)} --cut-after 4166").exit_code == 3
@@ -540,7 +515,7 @@ test "whatever the real disk does, a commit is all or nothing" with scenarios {
 
   // After eight writes, the next moves are of pages and not of the journal.
   earlier_commits = each(0, 4)
-  with_chip(() => {
+  with_chip(small_chip, () => {
     for _ in 0..earlier_commits { _ = printed("write chip 0=01 2=02") }
     check_all_or_nothing("write chip 1=aa 2=bb", reads: ["read chip"], ignored_files: ["chip"])
   })
@@ -558,16 +533,18 @@ table Concurrent | arguments: Str {
 test "two commands at once act as if one ran after the other" with scenarios {
   set_time_limit(120s)
   (first, second) = (each(Concurrent.all), each(Concurrent.all))
-  with_chip(() => check_concurrent(first.arguments, second.arguments, reads: ["read chip"]))
+  with_chip(small_chip, () => check_concurrent(first.arguments, second.arguments, reads: [
+    "read chip",
+  ]))
 }
 
 test "play leaves the file that a write of each line would" with scenarios {
-  with_chip(() => {
-    write_file("twin", read_file_bytes("chip") else panic("it was just made"))
+  with_chip(small_chip, () => {
+    write_file("twin", chip_bytes())
     write_file("log", "# Monday\n0+1 1=ab\n\n1+1\t2+1\r\n0+300")
     expect printed("play chip log") == "played 3 commits, skipped 0\n"
     for changes in ["0+1 1=ab", "1+1 2+1", "0+300"] { _ = printed("write twin {changes}") }
-    expect read_file_bytes("chip") == read_file_bytes("twin")
+    expect read_file_bytes("twin") == chip_bytes()
 
     write_file("log", "0+1\n")
     expect printed("play chip log") == "played 1 commit, skipped 0\n"
@@ -576,12 +553,12 @@ test "play leaves the file that a write of each line would" with scenarios {
 }
 
 test "a log with a wrong line isn't played at all" with scenarios {
-  with_chip(() => {
-    before = read_file_bytes("chip")
+  with_chip(small_chip, () => {
+    before = chip_bytes()
     write_file("log", "0+1\n#\n3+1\n")
     expect run_command("play chip log") == failure(2, "line 3: there's no page 3: the last is 2")
     expect run_command("play chip other") == failure(1, "\"other\": no such file or folder")
-    expect read_file_bytes("chip") == before
+    expect chip_bytes() == before
   })
 }
 
@@ -590,7 +567,7 @@ const stray_cr = "a CR isn't followed by LF, and lines have to end in LF or CRLF
 test "a log whose lines end in a bare CR is refused" with scenarios {
   (text, line) = each(("# day log\r0+1\r0+1\r", 1), ("3+1\n# day log\r3+1\r3+1\r", 2))
   command = each("play chip log", "forecast chip --passes 1 --log log") + each("", " --mark 4")
-  with_wide_chip(() => {
+  with_chip(wide_chip, () => {
     before = chip_bytes()
     write_file("log", text)
     expect run_command(command) == failure(2, "line {line}: {stray_cr}")
@@ -601,7 +578,7 @@ test "a log whose lines end in a bare CR is refused" with scenarios {
 // Each of these commits writes three slots, which is 129 bytes.
 test "play's cut counts the whole run's bytes" with scenarios {
   (bytes, line, count) = each((0, 1, 0), (128, 1, 1), (129, 3, 1), (171, 3, 1), (172, 3, 2))
-  with_chip(() => {
+  with_chip(small_chip, () => {
     write_file("log", "0+1\n\n0+1\n")
     expect run_command("play chip log --cut-after {bytes}")
       == failure(3, "line {line}: the power was cut")
@@ -610,7 +587,7 @@ test "play's cut counts the whole run's bytes" with scenarios {
 }
 
 test "damage, overflow or wear stops play at its line, and earlier commits stay" with scenarios {
-  with_chip(() => {
+  with_chip(small_chip, () => {
     damage_slot(2)
     write_file("log", "0+1\n1+1 2+1\n0+1\n")
     expect run_command("play chip log") == failure(5, "line 2: page 2 is damaged")
@@ -628,14 +605,14 @@ test "damage, overflow or wear stops play at its line, and earlier commits stay"
 }
 
 test "with nothing to play, play does what recover does" with scenarios {
-  with_chip(() => {
+  with_chip(small_chip, () => {
     write_file("log", "# nothing yet\n")
     expect run_command("write chip 0=aa 1=bb --cut-after 86").exit_code == 3
-    write_file("twin", read_file_bytes("chip") else panic("it was just made"))
+    write_file("twin", chip_bytes())
     expect run_command("play chip log --cut-after 50") == run_command("recover twin --cut-after 50")
     expect printed("play chip log") == "played 0 commits, skipped 0\n"
     _ = printed("recover twin")
-    expect read_file_bytes("chip") == read_file_bytes("twin")
+    expect read_file_bytes("twin") == chip_bytes()
 
     expect_warning("format frail --pages 2 --page-size 1 --journal 8 --endurance 1")
     expect run_command("write frail 1=03 --cut-after 40").exit_code == 3
@@ -644,20 +621,8 @@ test "with nothing to play, play does what recover does" with scenarios {
   })
 }
 
-// Runs the scene with a file named chip, whose pages can hold a mark. Its slots are 47 bytes, and a
-// commit holds three pages.
-fn with_wide_chip(scene: fn()) {
-  scenarios.run(main, autostart: false, () => {
-    _ = printed("format chip --pages 5 --page-size 12 --journal 12 --gap-every 2 --endurance 1000")
-    scene()
-  })
-}
-
-const unfinished_line =
-  "gapring: the log ends with an unfinished line, which is left for the next run\n"
-
 test "a marked log is played on after a cut, once it has grown" with scenarios {
-  with_wide_chip(() => {
+  with_chip(wide_chip, () => {
     first = "3=0000000000000007c0ffee\n"
     write_file("bad.log", "0+1 1+1\n\n# three pages and the mark are too many\n0+1 1+1 2+1\n")
     write_file("day.log", "# Monday\n{first}0+1 1+1\n\n0+1\t2+1\r\n0+300 3+300\n")
@@ -684,8 +649,7 @@ test "a marked log is played on after a cut, once it has grown" with scenarios {
 
 // Each value is a byte and its CRC-32C.
 test "a mark tells its log from another when their records carry checksums" with scenarios {
-  scenarios.run(main, autostart: false, () => {
-    _ = printed("format chip")
+  with_chip("", () => {
     write_file("monday", "0=0152d016a0\n1=02a62346b3\n")
     write_file("tuesday", "0=03a5a02d41\n1=044ec4e795\n")
     expect printed("play chip monday --mark 31") == "played 2 commits, skipped 0\n"
@@ -696,8 +660,7 @@ test "a mark tells its log from another when their records carry checksums" with
 
 test "a log is played on from an earlier build's mark, which then loses its weakness"
     with scenarios {
-  scenarios.run(main, autostart: false, () => {
-    _ = printed("format chip")
+  with_chip("", () => {
     _ = printed("write chip 30=000000000000000210283bef")
     write_file("grown", "0=0152d016a0\n1=02a62346b3\n# one more\r\n2+1\r\n")
     write_file("other", "0=03a5a02d41\n1=044ec4e795\n2+1\n")
@@ -707,7 +670,7 @@ test "a log is played on from an earlier build's mark, which then loses its weak
 }
 
 test "a half-written line is played once it's finished" with scenarios {
-  with_wide_chip(() => {
+  with_chip(wide_chip, () => {
     write_file("log", "0+1\n0+2")
     expect run_command("play chip log --mark 4")
       == CommandResult { stdout: "played 1 commit, skipped 0\n", stderr: unfinished_line }
@@ -721,20 +684,20 @@ test "a half-written line is played once it's finished" with scenarios {
 }
 
 test "the mark is written as its commit's last page" with scenarios {
-  with_wide_chip(() => {
-    write_file("twin", read_file_bytes("chip") else panic("it was just made"))
+  with_chip(wide_chip, () => {
+    write_file("twin", chip_bytes())
     write_file("log", "3+1 2=ab\n")
     _ = printed("play chip log --mark 0")
     _ = printed("write twin 3+1 2=ab {printed("read chip 0").trim()}")
-    expect read_file_bytes("chip") == read_file_bytes("twin")
+    expect read_file_bytes("twin") == chip_bytes()
   })
 }
 
 // The cut leaves a commit to finish, and even that isn't written.
 test "a mark that can't be used is refused, and nothing is written" with scenarios {
-  with_wide_chip(() => {
+  with_chip(wide_chip, () => {
     expect run_command("write chip 3=01 --cut-after 47").exit_code == 3
-    var bytes = read_file_bytes("chip") else panic("it was just made")
+    var bytes = chip_bytes()
     bytes[32 + 2 * 51 + 18] ^= 1
     write_file("chip", bytes)
     write_file("log", "0+1\n1=\n")
@@ -745,7 +708,7 @@ test "a mark that can't be used is refused, and nothing is written" with scenari
     expect run_command("play chip log --mark 3")
       == failure(2, "page 3 isn't the mark of the commits that this log begins with")
     expect run_command("play chip log --mark 5") == failure(2, "there's no page 5: the last is 4")
-    expect read_file_bytes("chip") == bytes
+    expect chip_bytes() == bytes
 
     _ = printed("format narrow --page-size 11")
     expect run_command("play narrow log --mark 4")
@@ -754,8 +717,8 @@ test "a mark that can't be used is refused, and nothing is written" with scenari
 }
 
 test "a log's forecast stops after its passes, and leaves the chip alone" with scenarios {
-  with_wide_chip(() => {
-    before = read_file_bytes("chip")
+  with_chip(wide_chip, () => {
+    before = chip_bytes()
     write_file("log", "0+1\n")
     expect printed("forecast chip --log log --passes 1")
       == "nothing wears out in 1 more commit\nthat is 1 whole pass of the log\n"
@@ -766,13 +729,13 @@ test "a log's forecast stops after its passes, and leaves the chip alone" with s
     write_file("log", "0+1\n1+1\n")
     expect printed("forecast chip --log log --mark 4 --passes 616")
       .starts_with("nothing wears out in 1,232 more commits\nthat is 616 whole passes of the log\n")
-    expect read_file_bytes("chip") == before
+    expect chip_bytes() == before
   })
 }
 
 test "a log's forecast leaves out an unfinished line just when it has a mark" with scenarios {
   last = each("1+1", "1+", "# Tues")
-  with_wide_chip(() => {
+  with_chip(wide_chip, () => {
     write_file("log", "0+1\n")
     finished = printed("forecast chip --log log --mark 4 --passes 9")
     write_file("log", "0+1\n{last}")
@@ -793,9 +756,9 @@ test "a log's forecast leaves out an unfinished line just when it has a mark" wi
 
 test "a log's forecast writes the mark whatever it holds, but stops for other troubles"
     with scenarios {
-  with_wide_chip(() => {
+  with_chip(wide_chip, () => {
     _ = printed("write chip 3=01")
-    var bytes = read_file_bytes("chip") else panic("it was just made")
+    var bytes = chip_bytes()
     bytes[32 + 2 * 51 + 18] ^= 1
     write_file("chip", bytes)
     write_file("log", "0+1\n")
@@ -817,7 +780,7 @@ test "a log's forecast writes the mark whatever it holds, but stops for other tr
 }
 
 test "a forecast is of the station or of a log, and not of both" with scenarios {
-  with_wide_chip(() => {
+  with_chip(wide_chip, () => {
     write_file("log", "0+1\n")
     for option in ["--faults 1", "--kinds 3", "--seed 1"] {
       outcome = run_command("forecast chip --log log {option}")
@@ -834,11 +797,9 @@ test "a forecast is of the station or of a log, and not of both" with scenarios 
   })
 }
 
-fn chip_bytes() -> List<u8> { read_file_bytes("chip") else panic("it was just made") }
-
 test "with --if-changed, write commits just the changes that remain, in their order"
     with scenarios {
-  with_wide_chip(() => {
+  with_chip(wide_chip, () => {
     _ = printed("write chip 1=ab 2+7")
     write_file("twin", chip_bytes())
     expect printed("write chip 3=01 1=AB00 0+1 --if-changed") == ""
@@ -852,7 +813,7 @@ test "with --if-changed, write commits just the changes that remain, in their or
 }
 
 test "with --if-changed, a request is checked as it's given" with scenarios {
-  with_chip(() => {
+  with_chip(small_chip, () => {
     before = chip_bytes()
     for changes in ["0= 1= 2=", "0= 0=01", "0+0 0+0", "3=", "0=000000000000000000"] {
       outcome = run_command("write chip {changes} --if-changed")
@@ -869,7 +830,7 @@ test "with --if-changed, a request is checked as it's given" with scenarios {
 }
 
 test "a damaged page never counts as unchanged" with scenarios {
-  with_chip(() => {
+  with_chip(small_chip, () => {
     damage_slot(0)
     before = chip_bytes()
     expect run_command("write chip 1=01 0+0 --if-changed") == failure(5, "page 0 is damaged")
@@ -882,7 +843,7 @@ test "a damaged page never counts as unchanged" with scenarios {
 // The cuts come after the entries, after the first page, and in the first move.
 test "a write with nothing left still finishes what a cut left undone" with scenarios {
   bytes = each(86, 129, 180)
-  with_chip(() => {
+  with_chip(small_chip, () => {
     expect run_command("write chip 0=aa 1=bb --cut-after {bytes}").exit_code == 3
     write_file("twin", chip_bytes())
     expect run_command("write chip 0=aa 1=bb --if-changed --cut-after 0").exit_code == 3
@@ -900,7 +861,7 @@ fn cut_frail_chip(bytes: Int) {
 }
 
 test "wear doesn't refuse a write with nothing left" with scenarios {
-  scenarios.run(main, autostart: false, () => {
+  on_new_machine(() => {
     cut_frail_chip(150)  // Both pages are in their own slots, and a move waits for a worn one.
     before = chip_bytes()
     expect printed("write chip 0=aa 1=bb --if-changed") == ""
@@ -910,7 +871,7 @@ test "wear doesn't refuse a write with nothing left" with scenarios {
 }
 
 test "a commit that can't be finished isn't reported as done for being unchanged" with scenarios {
-  scenarios.run(main, autostart: false, () => {
+  on_new_machine(() => {
     cut_frail_chip(110)  // Page 0 is in its own slot, and page 1's is torn.
     before = chip_bytes()
     for changes in ["0=aa", "2= 1=bb"] {
@@ -924,7 +885,7 @@ test "a commit that can't be finished isn't reported as done for being unchanged
 }
 
 test "with --if-changed, play leaves the file that a write of each line would" with scenarios {
-  with_wide_chip(() => {
+  with_chip(wide_chip, () => {
     write_file("twin", chip_bytes())
     lines: List<Text> = ["0= 1+0", "0=01 1=05 2+0", "0=01 1=05", "2+1 1=0500 0=02", "0=01", "0=01"]
     write_file("log", lines.join("\n"))
@@ -940,7 +901,7 @@ test "with --if-changed, play leaves the file that a write of each line would" w
 }
 
 test "a line with nothing left is marked by the next commit" with scenarios {
-  with_wide_chip(() => {
+  with_chip(wide_chip, () => {
     write_file("twin", chip_bytes())
     write_file("log", "0= 1+0\n".repeat(50) + "0= 1+1\n")
     expect printed("play chip log --mark 4 --if-changed") == "played 51 commits, skipped 0\n"
@@ -951,7 +912,7 @@ test "a line with nothing left is marked by the next commit" with scenarios {
 }
 
 test "a log's last lines aren't played again for having had nothing left" with scenarios {
-  with_wide_chip(() => {
+  with_chip(wide_chip, () => {
     write_file("log", "0=01\n0=01\n0=01\n")
     expect printed("play chip log --mark 4 --if-changed") == "played 3 commits, skipped 0\n"
     expect printed("report chip").contains("after 3 writes")
@@ -964,7 +925,7 @@ test "a log's last lines aren't played again for having had nothing left" with s
 }
 
 test "a line with nothing left finishes what a cut left undone" with scenarios {
-  with_chip(() => {
+  with_chip(small_chip, () => {
     expect run_command("write chip 0=aa 1=bb --cut-after 86").exit_code == 3
     write_file("twin", chip_bytes())
     write_file("log", "0=aa 1=bb\n")
@@ -975,7 +936,7 @@ test "a line with nothing left finishes what a cut left undone" with scenarios {
 }
 
 test "wear only stops a line with nothing left if it names an unfinished commit" with scenarios {
-  scenarios.run(main, autostart: false, () => {
+  on_new_machine(() => {
     cut_frail_chip(110)
     write_file("log", "2=\n")
     expect printed("play chip log --if-changed") == "played 1 commit, skipped 0\n"
@@ -987,7 +948,7 @@ test "wear only stops a line with nothing left if it names an unfinished commit"
 
 test "a run that damage or an overflow stops marks the lines that had nothing left" with scenarios {
   (last, exit_code) = each(("2+0", 5), ("1+18446744073709551615", 2))
-  with_wide_chip(() => {
+  with_chip(wide_chip, () => {
     var bytes = chip_bytes()
     bytes[32 + 2 * 51 + 18] ^= 1
     write_file("chip", bytes)
@@ -1008,7 +969,7 @@ test "a run that damage or an overflow stops marks the lines that had nothing le
 // Each slot takes one write, so the first command wears out page 0's, and a play the mark's too.
 test "a run that wear stops marks those lines too, if the chip can take that" with scenarios {
   (first, count) = each(("write chip 0=02", 2), ("play chip first --mark 4", 1))
-  scenarios.run(main, autostart: false, () => {
+  on_new_machine(() => {
     expect_warning("format chip --page-size 12 --gap-every 16 --endurance 1", ": try --gap-every 1")
     write_file("first", "0=02\n")
     write_file("log", "0=02\n0=02\n0=03\n")
@@ -1047,7 +1008,7 @@ const status_report = """
     """
 
 test "a status log wears the chip only for what changes, and is forecast so" with scenarios {
-  scenarios.run(main, autostart: false, () => {
+  on_new_machine(() => {
     _ = printed("format c --pages 4 --page-size 12 --journal 12 --gap-every 2 --endurance 1000")
     shut = "0=01 1=05 2+0\n"
     write_file("status.log", "{shut}{shut}# the door opens\n0=02 1=0500 2+1\n0=02 1=05 2+0\n{shut}")
@@ -1071,7 +1032,7 @@ test "a status log wears the chip only for what changes, and is forecast so" wit
 }
 
 test "a forecast with --if-changed needs a log and an end" with scenarios {
-  with_wide_chip(() => {
+  with_chip(wide_chip, () => {
     write_file("log", "0= 1+0\n2=\n")
     for options in ["", " --log log", " --passes 1", " --faults 1", " --log log --mark 4"] {
       outcome = run_command("forecast chip --if-changed{options}")
@@ -1086,7 +1047,7 @@ test "a forecast with --if-changed needs a log and an end" with scenarios {
 
 // The forecast's mark is the same after every pass, where a real one would have grown.
 test "a forecast never leaves out the mark for being unchanged" with scenarios {
-  with_wide_chip(() => {
+  with_chip(wide_chip, () => {
     write_file("log", "0=\n1+0\n")
     write_file("marks", "4=01\n")
     expect printed("forecast chip --log log --mark 4 --if-changed --passes 100").lines().last()

@@ -4,13 +4,12 @@ import sim
 import server/scenarios {
   CommandResult, check_concurrent, power_loss, read_file_bytes, run_command, write_file,
 }
-import ./main as gapring
-
-fn printed(command: Str) -> Text {
-  outcome = run_command(command)
-  expect outcome.exit_code == 0
-  outcome.stdout
+import ./commands {
+  chip_bytes, expect_warning, on_new_machine, printed, unfinished_line, with_chip,
 }
+
+// The chip that the model is of. Each test picks its pace.
+const model_chip = "--pages 4 --page-size 12 --journal 12"
 
 // A generated line, which changes one or two of pages 0 to 2. Page 3 is left for the mark.
 data Line { first: u8, has_two: Bool, is_addition: Bool, value: u8 }
@@ -49,13 +48,6 @@ fn marked_count(lines: [Line]) -> Int {
   count
 }
 
-fn with_chip(options: Str, scene: fn()) {
-  scenarios.run(gapring.main, autostart: false, () => {
-    _ = printed("format chip --pages 4 --page-size 12 --journal 12 {options}")
-    scene()
-  })
-}
-
 type Pace = Int where 1 <= it <= 4
 
 // The log grows by some bytes, which may end anywhere in a line, and is played until a cut.
@@ -72,7 +64,7 @@ test "each commit is made once and in order, however the log grows and play is c
 
 fn check_growing_log(pace: Pace, lines: [Line], runs: [Run], options: Str) {
   whole = log_of(lines)
-  with_chip("--gap-every {pace}", () => {
+  with_chip("{model_chip} --gap-every {pace}", () => {
     var size = 0, count = 0
     for run in runs.first_items(12) {
       size += Int(run.growth) % 64
@@ -131,9 +123,9 @@ test "however its lines end, a log is refused at its first wrong line or no comm
     if content is :addition { additions += 1 }
   }
 
-  with_chip("", () => {
+  with_chip(model_chip, () => {
     write_file("log", text)
-    before = read_file_bytes("chip")
+    before = chip_bytes()
     mark = if is_marked { " --mark 3" } else { "" }
     if wrong_line is some(line) {
       for command in ["play chip log{mark}", "forecast chip --log log --passes 1{mark}"] {
@@ -141,9 +133,12 @@ test "however its lines end, a log is refused at its first wrong line or no comm
         expect outcome.exit_code == 2 and outcome.stderr.starts_with("gapring: line {line}: ")
       }
 
-      expect read_file_bytes("chip") == before
+      expect chip_bytes() == before
     } else {
-      expect printed("play chip log{mark}") == "played {additions.with_noun("commit")}, skipped 0\n"
+      expect run_command("play chip log{mark}") == CommandResult {
+        stdout: "played {additions.with_noun("commit")}, skipped 0\n",
+        stderr: if is_marked and text.ends_with("\r") { unfinished_line } else { "" },
+      }
     }
   })
 }
@@ -156,7 +151,7 @@ const sample: List<Line> = [
 
 test "each commit is made once, whatever happens to the process or the real disk" with scenarios {
   set_time_limit(120s)
-  with_chip("--gap-every 2", () => {
+  with_chip("{model_chip} --gap-every 2", () => {
     write_file("log", log_of(sample))
     outcome = simulate(() => run_command("play chip log --mark 3"))
     count = marked_count(sample)
@@ -180,7 +175,7 @@ table Overlapping | arguments: Str {
 test "plays and additions at once act as if one ran after the other" with scenarios {
   set_time_limit(120s)
   (first, second) = (each(Overlapping.all), each(Overlapping.all))
-  with_chip("--gap-every 2", () => {
+  with_chip("{model_chip} --gap-every 2", () => {
     write_file("log", log_of(sample[..2]))
     check_concurrent(first.arguments, second.arguments, reads: ["read chip"])
   })
@@ -188,7 +183,7 @@ test "plays and additions at once act as if one ran after the other" with scenar
 
 test "a play isn't refused because another has played more of a growing log" with scenarios {
   operation = each(1..=12)
-  with_chip("--gap-every 2", () => {
+  with_chip("{model_chip} --gap-every 2", () => {
     write_file("log", log_of(sample[..1]))
     (first, second) = sim.pause_at_file_operation(
       operation,
@@ -205,7 +200,13 @@ test "a play isn't refused because another has played more of a growing log" wit
   })
 }
 
-// The chip has been cut first, so it may have a commit or moves to finish.
+// Makes a chip that will soon wear out, and may have a commit or moves to finish.
+fn cut_short_lived_chip(pace: Pace, endurance: Int, cut: u8) {
+  advice = if pace == 1 { "" } else { ": try --gap-every 1" }
+  expect_warning("format chip {model_chip} --gap-every {pace} --endurance {endurance}", advice)
+  _ = run_command("write chip 0+1 1+1 --cut-after {Int(cut) * 37 % 300}")
+}
+
 test "a log's forecast is just what the chip then takes" (
   pace: Pace,
   life: u8,
@@ -218,8 +219,8 @@ test "a log's forecast is just what the chip then takes" (
   lines = [first] + copy rest.first_items(4)
   endurance = 1 + Int(life) % 12
   mark = if is_marked { " --mark 3" } else { "" }
-  with_chip("--gap-every {pace} --endurance {endurance}", () => {
-    _ = run_command("write chip 0+1 1+1 --cut-after {Int(cut) * 37 % 300}")
+  on_new_machine(() => {
+    cut_short_lived_chip(pace, endurance, cut)
     write_file("log", log_of(lines))
     predicted = printed("forecast chip --log log{mark}")
 
@@ -259,8 +260,8 @@ test "just the changes that alter the model's pages are written" (pace: Pace, gi
     with scenarios {
   set_time_limit(120s)
   lines = quiet(given.first_items(20))
-  with_chip("--gap-every {pace}", () => {
-    write_file("twin", read_file_bytes("chip") else panic("it was just made"))
+  with_chip("{model_chip} --gap-every {pace}", () => {
+    write_file("twin", chip_bytes())
     write_file("log", log_of(lines))
     expect printed("play chip log --if-changed")
       == "played {lines.size.with_noun("commit")}, skipped 0\n"
@@ -277,7 +278,7 @@ test "just the changes that alter the model's pages are written" (pace: Pace, gi
 
     write_file("remaining", remaining)
     _ = printed("play twin remaining")
-    expect read_file_bytes("chip") == read_file_bytes("twin")
+    expect read_file_bytes("twin") == chip_bytes()
   })
 }
 
@@ -285,7 +286,7 @@ test "a line that was left out isn't played later, over a write" (steps: List<(L
     with scenarios {
   set_time_limit(120s)
   lines = quiet(steps.first_items(12).map(step => step.0))
-  with_chip("--gap-every 2", () => {
+  with_chip("{model_chip} --gap-every 2", () => {
     var log = ""
     for at, line in lines {
       if steps[at].1 {
@@ -307,7 +308,7 @@ const repeating: List<Line> = [sample[1], sample[1], sample[0], Line { ..sample[
 test "with --if-changed too, each commit is made once whatever happens to the process or the disk"
     with scenarios {
   set_time_limit(120s)
-  with_chip("--gap-every 2", () => {
+  with_chip("{model_chip} --gap-every 2", () => {
     write_file("log", log_of(repeating))
     outcome = simulate(() => run_command("play chip log --mark 3 --if-changed"))
     count = marked_count(repeating)
@@ -322,7 +323,7 @@ test "with --if-changed too, each commit is made once whatever happens to the pr
 // If the first run's sync failed, the page reads as written, but the disk doesn't have it yet.
 test "a write that's repeated and has nothing left survives a power loss" with scenarios {
   set_time_limit(120s)
-  with_chip("--gap-every 2", () => {
+  with_chip("{model_chip} --gap-every 2", () => {
     _ = simulate(() => run_command("write chip {sample[1].text().trim()} --if-changed"))
     _ = printed("write chip {sample[1].text().trim()} --if-changed")
     power_loss()
@@ -334,7 +335,7 @@ test "runs at once compare their changes with what the other left" with scenario
   set_time_limit(120s)
   first = each("write chip 0= 1=02 --if-changed", "play chip log --mark 3 --if-changed")
   second = each("write chip 0=01 1=02 --if-changed", "play chip log --mark 3 --if-changed")
-  with_chip("--gap-every 2", () => {
+  with_chip("{model_chip} --gap-every 2", () => {
     write_file("log", "0= 1+1\n0=\n")
     check_concurrent(first, second, reads: ["read chip", "report chip"])
   })
@@ -351,8 +352,8 @@ test "a forecast with --if-changed is just what a play of each pass then does" (
   set_time_limit(120s)
   lines = quiet([first] + copy rest.first_items(4))
   options = if is_marked { "--if-changed --mark 3" } else { "--if-changed" }
-  with_chip("--gap-every {pace} --endurance {1 + Int(life) % 6}", () => {
-    _ = run_command("write chip 0+1 1+1 --cut-after {Int(cut) * 37 % 300}")
+  on_new_machine(() => {
+    cut_short_lived_chip(pace, 1 + Int(life) % 6, cut)
     write_file("log", log_of(lines))
     predicted = printed("forecast chip --log log {options} --passes 8")
 

@@ -1,0 +1,41 @@
+// What the commands' tests share. They run the real main on a simulated machine.
+import server/scenarios { CommandResult, read_file_bytes, run_command }
+import ./main as gapring
+
+// Its slots are 43 bytes, and the gap moves after each write.
+pub const small_chip = "--pages 3 --page-size 8 --journal 8 --gap-every 1"
+
+// Its pages can hold a mark. Its slots are 47 bytes, and a commit holds three pages.
+pub const wide_chip = "--pages 5 --page-size 12 --journal 12 --gap-every 2 --endurance 1000"
+
+pub fn on_new_machine(scene: fn()) { scenarios.run(gapring.main, autostart: false, scene) }
+
+// Runs the scene with a file named chip, which is formatted with these options.
+pub fn with_chip(options: Str, scene: fn()) {
+  on_new_machine(() => {
+    _ = printed("format chip {options}")
+    scene()
+  })
+}
+
+pub fn chip_bytes() -> List<u8> { read_file_bytes("chip") else panic("it was just made") }
+
+// The output of a command that has to succeed, with no warning.
+pub fn printed(command: Str) -> Text {
+  outcome = run_command(command)
+  expect outcome.exit_code == 0 and outcome.stderr == ""
+  outcome.stdout
+}
+
+pub fn failure(exit_code: Int, message: Str) -> CommandResult {
+  CommandResult { exit_code, stderr: "gapring: {message}\n" }
+}
+
+// Runs a `format` that has to make its chip, but warn of it.
+pub fn expect_warning(command: Str, advice: Str = "") {
+  warning = "gapring: the chip may wear out early, before a busy page has gone round it{advice}\n"
+  expect run_command(command) == CommandResult { exit_code: 0, stderr: warning }
+}
+
+pub const unfinished_line =
+  "gapring: the log ends with an unfinished line, which is left for the next run\n"

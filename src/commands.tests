@@ -1,5 +1,5 @@
 // What the commands' tests share. They run the real main on a simulated machine.
-import server/scenarios { CommandResult, read_file_bytes, run_command }
+import server/scenarios { CommandResult, read_file_bytes, run_command, write_file }
 import ./main as gapring
 
 // Its slots are 43 bytes, and the gap moves after each write.
@@ -19,6 +19,24 @@ pub fn with_chip(options: Str, scene: fn()) {
 }
 
 pub fn chip_bytes() -> List<u8> { read_file_bytes("chip") else panic("it was just made") }
+
+// Where a slot's cell is in the file. It follows the label, and has the slot's wear and its bytes.
+pub fn cell_start(slot: Int) -> Int {
+  page_size = chip_bytes().be32(12) else panic("the label has the page size")
+  32 + slot * (4 + 35 + page_size)
+}
+
+fn flip_bit(at: Int) {
+  var bytes = chip_bytes()
+  bytes[at] ^= 1
+  write_file("chip", bytes)
+}
+
+// Damages the record in a slot, and leaves its wear count alone.
+pub fn damage_slot(slot: Int) { flip_bit(cell_start(slot) + 18) }
+
+// Makes a slot's wear count over 16 million.
+pub fn damage_wear_count(slot: Int) { flip_bit(cell_start(slot)) }
 
 // The output of a command that has to succeed, with no warning.
 pub fn printed(command: Str) -> Text {

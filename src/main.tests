@@ -5,8 +5,8 @@ import server/scenarios {
 }
 import ./chip { PowerCut }
 import ./commands {
-  chip_bytes, expect_warning, failure, on_new_machine, printed, small_chip, unfinished_line,
-  wide_chip, with_chip,
+  cell_start, chip_bytes, damage_slot, damage_wear_count, expect_warning, failure, on_new_machine,
+  printed, small_chip, unfinished_line, wide_chip, with_chip,
 }
 import ./helpers { Change, Shape, commit, contents, new_store, page, restarted }
 import ./record { Page }
@@ -28,13 +28,6 @@ test "an addition counts on from the station, and can share a commit" with scena
     expect printed("read chip") == "0=0000000000000003\n1=0000000000000102\n2=ab00000000000000\n"
     expect printed("station chip --kinds 1 --faults 1") == "fault 1: 259\ntotal: 4\n"
   })
-}
-
-// Flips a bit in a slot of a `small_chip`.
-fn damage_slot(slot: Int) {
-  var bytes = chip_bytes()
-  bytes[32 + slot * 47 + 18] ^= 1
-  write_file("chip", bytes)
 }
 
 test "an addition that can't be made writes nothing" with scenarios {
@@ -238,9 +231,7 @@ test "after any cut on a frail chip, a commit is denied only if it isn't there" 
 
 test "damage is reported, and the other pages are still printed" with scenarios {
   with_chip(small_chip, () => {
-    var bytes = chip_bytes()
-    bytes[50] ^= 1
-    write_file("chip", bytes)
+    damage_slot(0)
     expect run_command("read chip 0 1")
       == CommandResult { ..failure(5, "page 0 is damaged"), stdout: "1=0000000000000000\n" }
 
@@ -252,9 +243,8 @@ test "damage is reported, and the other pages are still printed" with scenarios 
 test "a damaged wear count stops commits and the report, but not reading" with scenarios {
   with_chip(small_chip, () => {
     _ = printed("write chip 1=aa")
-    var bytes = chip_bytes()
-    bytes[32 + 11 * 47] ^= 1  // The last slot's count is now over 16 million.
-    write_file("chip", bytes)
+    damage_wear_count(11)
+    before = chip_bytes()
 
     damage = failure(5, "the file has a wear count that's damaged")
     expect run_command("read chip 1") == CommandResult { ..damage, stdout: "1=aa00000000000000\n" }
@@ -262,7 +252,7 @@ test "a damaged wear count stops commits and the report, but not reading" with s
       expect run_command(command) == damage
     }
 
-    expect chip_bytes() == bytes
+    expect chip_bytes() == before
   })
 }
 
@@ -277,10 +267,11 @@ test "any damage within one cell of the file costs at most the page in it" with 
     others = pages.lines().filter(line => not line.starts_with("{slot}=")).join("\n") + "\n"
 
     // Each byte in turn, and then all of the cell up to it.
-    for last in 0..47 {
-      for first in [last, 0] {
+    (start, end) = (cell_start(slot), cell_start(slot + 1))
+    for last in start..end {
+      for first in [last, start] {
         var bytes = copy whole
-        for at in first..=last { bytes[32 + slot * 47 + at] ^= 0xff }
+        for at in first..=last { bytes[at] ^= 0xff }
         write_file("chip", bytes)
         outcome = run_command("read chip")
         expect outcome.stdout == pages or (outcome.stdout == others and outcome.exit_code == 5)
@@ -291,25 +282,23 @@ test "any damage within one cell of the file costs at most the page in it" with 
 
 const lost_commit = "gapring: the last commit is lost, since only part of it is left\n"
 
-// The cut comes once page 0 is in its own slot, and then the entry of page 1 is damaged.
+// The cut comes once page 0 is in its own slot. Slot 12 has the entry of page 1.
 test "a cut and one damaged entry don't hide the other pages" with scenarios {
-  on_new_machine(() => {
-    _ = printed("format s --pages 8 --page-size 1")
-    _ = printed("write s 0=0a 1=0b 5=0c")
-    expect run_command("write s 0=aa 1=bb --cut-after 108") == failure(3, "the power was cut")
-    var bytes = read_file_bytes("s") else panic("it was just made")
-    bytes[521] ^= 1
-    write_file("s", bytes)
+  with_chip("--pages 8 --page-size 1", () => {
+    _ = printed("write chip 0=0a 1=0b 5=0c")
+    expect run_command("write chip 0=aa 1=bb --cut-after 108") == failure(3, "the power was cut")
+    damage_slot(12)
+    before = chip_bytes()
 
-    expect run_command("read s") == CommandResult {
+    expect run_command("read chip") == CommandResult {
       exit_code: 5,
       stdout: "1=0b\n2=00\n3=00\n4=00\n5=0c\n6=00\n7=00\n",
       stderr: lost_commit + "gapring: page 0 is damaged\n",
     }
 
-    expect run_command("read s 5")
+    expect run_command("read chip 5")
       == CommandResult { exit_code: 5, stdout: "5=0c\n", stderr: lost_commit }
-    expect read_file_bytes("s") == bytes
+    expect chip_bytes() == before
   })
 }
 
@@ -326,10 +315,9 @@ fn write_to_both(edit twin: Store, pages: [Page], cut_after: Size) {
 // Damages each slot of the file in turn. `earlier` is the pages before the commit that was cut.
 fn expect_the_other_pages(twin: Store, earlier: [List<u8>], unfinished: [Page]) {
   whole = chip_bytes()
-  for slot, held in twin.chip.slots {
-    var bytes = copy whole
-    bytes[32 + slot * (4 + held.bytes.size) + 16] ^= 1
-    write_file("chip", bytes)
+  for slot in 0..twin.chip.slots.size {
+    write_file("chip", whole)
+    damage_slot(slot)
     outcome = run_command("read chip")
     lines = outcome.stdout.lines()
 
@@ -377,9 +365,8 @@ test "a chip that could only show half a commit can only be read, and is left al
     with scenarios {
   with_chip(small_chip, () => {
     expect run_command("write chip 0=aa 1=bb --cut-after 129") == failure(3, "the power was cut")
-    var bytes = chip_bytes()
-    bytes[32 + 4 * 47 + 20] ^= 1  // Slot 4 has the entry of page 1.
-    write_file("chip", bytes)
+    damage_slot(4)  // It has the entry of page 1.
+    before = chip_bytes()
 
     expect run_command("read chip 1")
       == CommandResult { exit_code: 5, stdout: "1=0000000000000000\n", stderr: lost_commit }
@@ -394,11 +381,10 @@ test "a chip that could only show half a commit can only be read, and is left al
       expect run_command("{command} chip") == refusal
     }
 
-    expect chip_bytes() == bytes
+    expect chip_bytes() == before
 
     // Damage to the whole cell takes its wear count too.
-    bytes[32 + 4 * 47] ^= 1
-    write_file("chip", bytes)
+    damage_wear_count(4)
     expect run_command("read chip 1") == CommandResult {
       exit_code: 5,
       stdout: "1=0000000000000000\n",
@@ -417,9 +403,7 @@ test "an abandoned commit's entry isn't shown as part of later commits" with sce
     expect run_command("write chip 0=aa 1=00 2=aa --cut-after 72").exit_code == 3
     _ = printed("write chip 0=bb")
     expect run_command("write chip 0=cc 1=cc --cut-after 144").exit_code == 3
-    var bytes = chip_bytes()
-    for slot in [12, 14, 15, 16] { bytes[32 + slot * 40 + 16] ^= 1 }
-    write_file("chip", bytes)
+    for slot in [12, 14, 15, 16] { damage_slot(slot) }
 
     expect run_command("read chip") == CommandResult {
       exit_code: 5,
@@ -434,11 +418,10 @@ test "an abandoned commit's entry isn't shown as part of later commits" with sce
 
 test "the station doesn't count on from a damaged page" with scenarios {
   with_chip(small_chip, () => {
-    var bytes = chip_bytes()
-    bytes[50] ^= 1
-    write_file("chip", bytes)
+    damage_slot(0)
+    before = chip_bytes()
     expect run_command("station chip --kinds 2") == failure(5, "page 0 is damaged")
-    expect chip_bytes() == bytes
+    expect chip_bytes() == before
   })
 }
 
@@ -451,9 +434,7 @@ test "a page isn't lost with the note of its move" with scenarios {
     }
 
     expect run_command("write chip 0=aa 1=bb --cut-after 252") == failure(3, "the power was cut")
-    var bytes = chip_bytes()
-    bytes[281] ^= 1
-    write_file("chip", bytes)
+    damage_slot(6)  // It has that note.
 
     expect printed("read chip") == "0=aa\n1=bb\n2=77\n"
     expect printed("recover chip") == ""
@@ -467,9 +448,7 @@ test "a page's old slot isn't read when its new one is newer" with scenarios {
   with_chip("--pages 3 --page-size 1 --journal 4 --gap-every 2", () => {
     for value in 0..10 { _ = printed("write chip 2=0{value}") }
     _ = printed("write chip 2=ff")
-    var bytes = chip_bytes()
-    for slot in [6, 7] { bytes[32 + slot * 40 + 16] ^= 1 }
-    write_file("chip", bytes)
+    for slot in [6, 7] { damage_slot(slot) }
 
     expect printed("read chip") == "0=00\n1=00\n2=ff\n"
     expect printed("recover chip") == ""
@@ -477,14 +456,12 @@ test "a page's old slot isn't read when its new one is newer" with scenarios {
   })
 }
 
-// Each value is a byte and its CRC-32C. The damage is to the first commit's entry for page 0.
+// Each value is a byte and its CRC-32C. Slot 32 has the first commit's entry for page 0.
 test "two commits that were cut aren't joined when their records carry checksums" with scenarios {
   with_chip("", () => {
     zeros = printed("read chip 0 1")
     expect run_command("write chip 0=0152d016a0 1=02a62346b3 --cut-after 134").exit_code == 3
-    var bytes = chip_bytes()
-    bytes[2324] = 'X'
-    write_file("chip", bytes)
+    damage_slot(32)
 
     expect run_command("write chip 0=03a5a02d41 1=044ec4e795 --cut-after 67").exit_code == 3
     expect printed("read chip 0 1") == zeros
@@ -502,8 +479,11 @@ test "a lost sector doesn't bring back an old record that carries a checksum" wi
     for value in 1..=4 { _ = printed("write chip {long_records(u8(value))}") }
     (fourth, pages) = (chip_bytes(), printed("read chip 0 1"))
     expect run_command("write chip {long_records(5)} --cut-after 4166").exit_code == 3
+
+    // The disk loses the second sector that begins in slot 4, which has the entry of page 0.
+    sector = cell_start(4).round_up(512) + 512
     var bytes = chip_bytes()
-    bytes[9216..9728].copy_from(fourth[9216..9728])
+    bytes[sector..sector + 512].copy_from(fourth[sector..sector + 512])
     write_file("chip", bytes)
 
     expect printed("read chip 0 1") == pages
@@ -697,9 +677,8 @@ test "the mark is written as its commit's last page" with scenarios {
 test "a mark that can't be used is refused, and nothing is written" with scenarios {
   with_chip(wide_chip, () => {
     expect run_command("write chip 3=01 --cut-after 47").exit_code == 3
-    var bytes = chip_bytes()
-    bytes[32 + 2 * 51 + 18] ^= 1
-    write_file("chip", bytes)
+    damage_slot(2)
+    before = chip_bytes()
     write_file("log", "0+1\n1=\n")
 
     expect run_command("play chip log --mark 1")
@@ -708,7 +687,7 @@ test "a mark that can't be used is refused, and nothing is written" with scenari
     expect run_command("play chip log --mark 3")
       == failure(2, "page 3 isn't the mark of the commits that this log begins with")
     expect run_command("play chip log --mark 5") == failure(2, "there's no page 5: the last is 4")
-    expect chip_bytes() == bytes
+    expect chip_bytes() == before
 
     _ = printed("format narrow --page-size 11")
     expect run_command("play narrow log --mark 4")
@@ -758,9 +737,7 @@ test "a log's forecast writes the mark whatever it holds, but stops for other tr
     with scenarios {
   with_chip(wide_chip, () => {
     _ = printed("write chip 3=01")
-    var bytes = chip_bytes()
-    bytes[32 + 2 * 51 + 18] ^= 1
-    write_file("chip", bytes)
+    damage_slot(2)
     write_file("log", "0+1\n")
     for page in [2, 3] {
       _ = printed("forecast chip --log log --mark {page} --passes 9")
@@ -949,9 +926,7 @@ test "wear only stops a line with nothing left if it names an unfinished commit"
 test "a run that damage or an overflow stops marks the lines that had nothing left" with scenarios {
   (last, exit_code) = each(("2+0", 5), ("1+18446744073709551615", 2))
   with_chip(wide_chip, () => {
-    var bytes = chip_bytes()
-    bytes[32 + 2 * 51 + 18] ^= 1
-    write_file("chip", bytes)
+    damage_slot(2)
     write_file("log", "0=01 1+1\n0=01\n{last}\n")
     outcome = run_command("play chip log --mark 4 --if-changed")
     expect outcome.exit_code == exit_code and outcome.stderr.starts_with("gapring: line 3: ")

@@ -348,85 +348,6 @@ test "a mark that can't be used is refused, and nothing is written" with scenari
   })
 }
 
-test "a log's forecast stops after its passes, and leaves the chip alone" with scenarios {
-  with_chip(wide_chip, () => {
-    before = chip_bytes()
-    write_file("log", "0+1\n")
-    expect printed("forecast chip --log log --passes 1")
-      == "nothing wears out in 1 more commit\nthat is 1 whole pass of the log\n"
-        + "wear: least 0, mean 0, most 1, of 1,000 tolerated\n"
-    expect printed("forecast chip --log log --passes 0")
-      .starts_with("nothing wears out in 0 more commits\nthat is 0 whole passes of the log\n")
-
-    write_file("log", "0+1\n1+1\n")
-    expect printed("forecast chip --log log --mark 4 --passes 616")
-      .starts_with("nothing wears out in 1,232 more commits\nthat is 616 whole passes of the log\n")
-    expect chip_bytes() == before
-  })
-}
-
-test "a log's forecast leaves out an unfinished line just when it has a mark" with scenarios {
-  last = each("1+1", "1+", "# Tues")
-  with_chip(wide_chip, () => {
-    write_file("log", "0+1\n")
-    finished = printed("forecast chip --log log --mark 4 --passes 9")
-    write_file("log", "0+1\n{last}")
-    expect run_command("forecast chip --log log --mark 4 --passes 9")
-      == CommandResult { stdout: finished, stderr: unfinished_line }
-
-    write_file("log", last)
-    expect run_command("forecast chip --log log --mark 4") == CommandResult {
-      exit_code: 2,
-      stderr: unfinished_line + "gapring: the log has no commits\n",
-    }
-
-    write_file("log", "0+1\n1+1")
-    expect printed("forecast chip --log log --passes 9")
-      .starts_with("nothing wears out in 18 more commits\n")
-  })
-}
-
-test "a log's forecast writes the mark whatever it holds, but stops for other troubles"
-    with scenarios {
-  with_chip(wide_chip, () => {
-    _ = printed("write chip 3=01")
-    damage_slot(2)
-    write_file("log", "0+1\n")
-    for page in [2, 3] {
-      _ = printed("forecast chip --log log --mark {page} --passes 9")
-    }
-
-    expect run_command("forecast chip --log log --mark 0")
-      == failure(2, "line 1: page 0 is the mark, so the log can't change it")
-
-    write_file("log", "0+1\n2+1\n")
-    expect run_command("forecast chip --log log") == failure(5, "line 2: page 2 is damaged")
-    write_file("log", "\n0+9223372036854775808\n")
-    expect run_command("forecast chip --log log")
-      == failure(2, "line 2: the count in page 0 can't go that high")
-    write_file("log", "# nothing yet\n")
-    expect run_command("forecast chip --log log") == failure(2, "the log has no commits")
-  })
-}
-
-test "a forecast is of the station or of a log, and not of both" with scenarios {
-  with_chip(wide_chip, () => {
-    write_file("log", "0+1\n")
-    for option in ["--faults 1", "--kinds 3", "--seed 1"] {
-      outcome = run_command("forecast chip --log log {option}")
-      expect outcome.exit_code == 2 and outcome.stderr.contains("--log can't be used with")
-    }
-
-    for option in ["--mark 4", "--passes 1"] {
-      outcome = run_command("forecast chip {option}")
-      expect outcome.exit_code == 2 and outcome.stderr.contains("need --log")
-    }
-
-    expect printed("forecast chip --faults 99")
-      == printed("forecast chip --faults 99 --kinds 3 --seed 1")
-  })
-}
-
 test "with --if-changed, write commits just the changes that remain, in their order"
     with scenarios {
   with_chip(wide_chip, () => {
@@ -605,80 +526,5 @@ test "a run that wear stops marks those lines too, if the chip can take that" wi
     expect run_command("play chip log --mark 4 --if-changed")
       == failure(4, "line 3: slot 0 is worn out, so the commit wasn't made")
     expect printed("read chip 4").starts_with("4={count.hex(16)}")
-  })
-}
-
-const status_report = """
-    4 pages of 12 bytes, a journal of 12 slots, and a move every 2 writes
-    start 0, gap 14, after 5 writes and 2 moves
-
-    slot  holds       wear
-       0  page 0         3  ##############################
-       1  page 1         1  ##########
-       2  page 2         1  ##########
-       3  page 3         0
-       4  journal 0      1  ##########
-       5  journal 1      1  ##########
-       6  journal 2      1  ##########
-       7  journal 3      1  ##########
-       8  journal 4      1  ##########
-       9  journal 5      1  ##########
-      10  journal 6      1  ##########
-      11  journal 7      0
-      12  journal 8      0
-      13  journal 9      0
-      14  gap            0
-      15  journal 10     0
-      16  journal 11     0
-
-    wear: least 0, mean 1, most 3, of 1,000 tolerated
-
-    """
-
-test "a status log wears the chip only for what changes, and is forecast so" with scenarios {
-  on_new_machine(() => {
-    _ = printed("format c --pages 4 --page-size 12 --journal 12 --gap-every 2 --endurance 1000")
-    shut = "0=01 1=05 2+0\n"
-    write_file("status.log", "{shut}{shut}# the door opens\n0=02 1=0500 2+1\n0=02 1=05 2+0\n{shut}")
-    write_file("live.log", "0=01 2+1\n0=02 2+1\n0=03 2+")
-
-    expect printed("write c 0=01 1= 2+0 --if-changed") == ""
-    expect printed("write c 0=0100 1+0 --if-changed --cut-after 0") == ""
-    expect run_command("write c 0=01 1= 2= 3= --if-changed")
-      == failure(2, "too many pages for one commit, which holds 3")
-    expect printed("play c status.log --if-changed") == "played 5 commits, skipped 0\n"
-    expect printed("report c") == status_report
-    expect printed("forecast c --log status.log --if-changed --passes 5000")
-      == "slot 2 wears out after 10,752 more commits\nthat is 2,150 whole passes of the log\n"
-        + "wear: least 982, mean 997, most 1,000, of 1,000 tolerated\n"
-    expect run_command("forecast c --log live.log --mark 3 --passes 10") == CommandResult {
-      stdout: "nothing wears out in 20 more commits\nthat is 10 whole passes of the log\n"
-        + "wear: least 6, mean 10, most 20, of 1,000 tolerated\n",
-      stderr: unfinished_line,
-    }
-  })
-}
-
-test "a forecast with --if-changed needs a log and an end" with scenarios {
-  with_chip(wide_chip, () => {
-    write_file("log", "0= 1+0\n2=\n")
-    for options in ["", " --log log", " --passes 1", " --faults 1", " --log log --mark 4"] {
-      outcome = run_command("forecast chip --if-changed{options}")
-      expect outcome.exit_code == 2 and outcome.stderr.contains("--log")
-    }
-
-    expect printed("forecast chip --if-changed --log log --passes 1000")
-      == "nothing wears out in 2,000 more commits\nthat is 1,000 whole passes of the log\n"
-        + "wear: least 0, mean 0, most 0, of 1,000 tolerated\n"
-  })
-}
-
-// The forecast's mark is the same after every pass, where a real one would have grown.
-test "a forecast never leaves out the mark for being unchanged" with scenarios {
-  with_chip(wide_chip, () => {
-    write_file("log", "0=\n1+0\n")
-    write_file("marks", "4=01\n")
-    expect printed("forecast chip --log log --mark 4 --if-changed --passes 100").lines().last()
-      == printed("forecast chip --log marks --passes 100").lines().last()
   })
 }

@@ -4,41 +4,8 @@ import sim
 import server/scenarios {
   CommandResult, check_concurrent, power_loss, read_file_bytes, run_command, write_file,
 }
-import ./commands {
-  chip_bytes, expect_warning, on_new_machine, printed, unfinished_line, with_chip,
-}
-
-// The chip that the model is of. Each test picks its pace.
-const model_chip = "--pages 4 --page-size 12 --journal 12"
-
-// A generated line, which changes one or two of pages 0 to 2. Page 3 is left for the mark.
-data Line { first: u8, has_two: Bool, is_addition: Bool, value: u8 }
-
-fn Line.pages(self) -> List<Int> {
-  List.filled_by(if @has_two { 2 } else { 1 }, index => (Int(@first) + index) % 3)
-}
-
-fn Line.text(self) -> Text {
-  action = if @is_addition { "+{@value}" } else { "={Int(@value).hex(16)}{Int(@value).hex(2)}" }
-  @pages().map(page => "{page}{action}").join(" ") + "\n"
-}
-
-fn log_of(lines: [Line]) -> Text { lines.map(line => line.text()).join("") }
-
-// What `read chip 0 1 2` prints once each of these lines has been committed.
-fn model(lines: [Line]) -> Text {
-  var counts = [0, 0, 0], ninth_bytes = [0, 0, 0]
-  for line in lines {
-    for page in line.pages() {
-      counts[page] = Int(line.value) + if line.is_addition { counts[page] } else { 0 }
-      if not line.is_addition { ninth_bytes[page] = line.value }
-    }
-  }
-
-  List
-    .filled_by(3, page => "{page}={counts[page].hex(16)}{ninth_bytes[page].hex(2)}000000\n")
-    .join("")
-}
+import ./commands { chip_bytes, printed, unfinished_line, with_chip }
+import ./log_model { Line, Pace, log_of, model, model_chip, quiet }
 
 // Expects the chip to have just the lines that its mark counts, and returns that count.
 fn marked_count(lines: [Line]) -> Int {
@@ -47,8 +14,6 @@ fn marked_count(lines: [Line]) -> Int {
   expect count <= lines.size and pages.cut('\n').1 == model(lines[..count])
   count
 }
-
-type Pace = Int where 1 <= it <= 4
 
 // The log grows by some bytes, which may end anywhere in a line, and is played until a cut.
 data Run { growth: u8, cut: u8 }
@@ -200,53 +165,6 @@ test "a play isn't refused because another has played more of a growing log" wit
   })
 }
 
-// Makes a chip that will soon wear out, and may have a commit or moves to finish.
-fn cut_short_lived_chip(pace: Pace, endurance: Int, cut: u8) {
-  advice = if pace == 1 { "" } else { ": try --gap-every 1" }
-  expect_warning("format chip {model_chip} --gap-every {pace} --endurance {endurance}", advice)
-  _ = run_command("write chip 0+1 1+1 --cut-after {Int(cut) * 37 % 300}")
-}
-
-test "a log's forecast is just what the chip then takes" (
-  pace: Pace,
-  life: u8,
-  first: Line,
-  rest: List<Line>,
-  cut: u8,
-  is_marked: Bool,
-) with scenarios {
-  set_time_limit(120s)
-  lines = [first] + copy rest.first_items(4)
-  endurance = 1 + Int(life) % 12
-  mark = if is_marked { " --mark 3" } else { "" }
-  on_new_machine(() => {
-    cut_short_lived_chip(pace, endurance, cut)
-    write_file("log", log_of(lines))
-    predicted = printed("forecast chip --log log{mark}")
-
-    // A commit takes two writes or more, so 17 slots can't last for this many passes.
-    write_file("log", log_of(lines).repeat(9 * endurance))
-    (line, slot) = worn_line_and_slot(run_command("play chip log{mark}"))
-    expect predicted == forecast_of("slot {slot} wears out after", line - 1, lines)
-  })
-}
-
-fn worn_line_and_slot(outcome: CommandResult) -> (Int, Text) {
-  expect outcome.exit_code == 4
-  [_, "line", line, "slot", slot, ..] = outcome.stderr.words().list() else panic("{outcome.stderr}")
-  (line.trim_suffix(":").to_int() else panic("a line has a number"), "{slot}")
-}
-
-// What a forecast should have said of a chip that has now taken this many of the log's commits.
-fn forecast_of(ending: Str, made: Int, lines: [Line]) -> Text {
-  wear = printed("report chip").lines().last() else panic("a report has lines")
-  "{ending} {made.with_noun("more commit")}\n"
-    + "that is {(made / lines.size).with_noun("whole pass", "whole passes")} of the log\n{wear}\n"
-}
-
-// With only two values, about half of the changes alter nothing.
-fn quiet(lines: [Line]) -> List<Line> { lines.map(line => Line { ..line, value: line.value % 2 }) }
-
 test "with --if-changed too, each commit is made once however the log grows and play is cut" (
   pace: Pace,
   lines: List<Line>,
@@ -338,38 +256,5 @@ test "runs at once compare their changes with what the other left" with scenario
   with_chip("{model_chip} --gap-every 2", () => {
     write_file("log", "0= 1+1\n0=\n")
     check_concurrent(first, second, reads: ["read chip", "report chip"])
-  })
-}
-
-test "a forecast with --if-changed is just what a play of each pass then does" (
-  pace: Pace,
-  life: u8,
-  first: Line,
-  rest: List<Line>,
-  cut: u8,
-  is_marked: Bool,
-) with scenarios {
-  set_time_limit(120s)
-  lines = quiet([first] + copy rest.first_items(4))
-  options = if is_marked { "--if-changed --mark 3" } else { "--if-changed" }
-  on_new_machine(() => {
-    cut_short_lived_chip(pace, 1 + Int(life) % 6, cut)
-    write_file("log", log_of(lines))
-    predicted = printed("forecast chip --log log {options} --passes 8")
-
-    var ending = "nothing wears out in", made = 8 * lines.size
-    for pass in 0..8 {
-      skipped = if is_marked { pass } else { 0 }
-      write_file("log", log_of(lines).repeat(skipped + 1))
-      outcome = run_command("play chip log {options}")
-      if outcome.exit_code == 0 { continue }
-
-      (line, slot) = worn_line_and_slot(outcome)
-      ending = "slot {slot} wears out after"
-      made = (pass - skipped) * lines.size + line - 1
-      break
-    }
-
-    expect predicted == forecast_of(ending, made, lines)
   })
 }

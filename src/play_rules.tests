@@ -1,5 +1,5 @@
-// The rules that must hold of additions and logs, tried through the real main on a simulated
-// machine, against a plain model.
+// The rules that must always hold of additions and logs, tried against the model in log_model.tests
+// under generated logs, cuts, disk faults and overlapping runs.
 import sim
 import server/scenarios {
   CommandResult, check_concurrent, power_loss, read_file_bytes, run_command, write_file,

@@ -55,5 +55,12 @@ pub fn expect_warning(command: Str, advice: Str = "") {
   expect run_command(command) == CommandResult { exit_code: 0, stderr: warning }
 }
 
+// Makes a chip whose slots are 36 bytes and take one write each, and cuts its first commit.
+pub fn cut_frail_chip(bytes: Int) {
+  expect_warning("format chip --pages 3 --page-size 1 --journal 8 --endurance 1")
+  expect run_command("write chip 0=aa 1=bb --cut-after {bytes}").exit_code == 3
+  expect run_command("recover chip").exit_code == 4
+}
+
 pub const unfinished_line =
   "gapring: the log ends with an unfinished line, which is left for the next run\n"

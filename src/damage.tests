@@ -7,7 +7,7 @@ import ./commands {
   cell_start, chip_bytes, damage_slot, damage_wear_count, failure, on_new_machine, printed,
   small_chip, with_chip,
 }
-import ./helpers { Change, Shape, commit, contents, new_store, restarted }
+import ./helpers { RandomCommit, Shape, commit, contents, new_store, restarted }
 import ./record { Page }
 import ./store { Store }
 
@@ -95,7 +95,7 @@ test "a cut and one damaged entry don't hide the other pages" with scenarios {
 
 // Commits these pages to the file named chip, and to its twin in memory.
 fn write_to_both(edit twin: Store, pages: [Page], cut_after: Size) {
-  changes = pages.map(change => "{change.number}={codec.hex(change.contents)}").join(" ")
+  changes = pages.map(page => "{page.number}={codec.hex(page.contents)}").join(" ")
   twin.cut_power_after(cut_after)
   var exit_code = 0
   commit(edit twin, pages) catch PowerCut(_) { exit_code = 3 }
@@ -121,7 +121,7 @@ fn expect_the_other_pages(twin: Store, earlier: [List<u8>], unfinished: [Page]) 
     for number in 0..earlier.size {
       if lines.any(line => line.starts_with("{number}=")) { continue }
       expect twin.counters.page_slot(number) == slot
-        or unfinished.any(change => change.number == number)
+        or unfinished.any(page => page.number == number)
       expect outcome.exit_code == 5 and outcome.stderr.contains("page {number} is damaged\n")
     }
   }
@@ -129,8 +129,8 @@ fn expect_the_other_pages(twin: Store, earlier: [List<u8>], unfinished: [Page]) 
 
 test "after any cut, one damaged slot hides only its page and those of the unfinished commit" (
   shape: Shape,
-  changes: List<Change>,
-  last: Change,
+  commits: List<RandomCommit>,
+  last: RandomCommit,
 ) with scenarios {
   set_time_limit(120s)
   layout = shape.layout()
@@ -138,7 +138,7 @@ test "after any cut, one damaged slot hides only its page and those of the unfin
     options = "--pages {layout.pages} --journal {layout.journal} --gap-every {layout.gap_every}"
     _ = printed("format chip --page-size 2 {options}")
     var twin = new_store(layout)
-    for change in changes.first_items(20) { write_to_both(edit twin, change.pages(layout), 9999) }
+    for drawn in commits.first_items(20) { write_to_both(edit twin, drawn.pages(layout), 9999) }
 
     // The cuts come before and inside each write of an entry or a page, and of the first move.
     before = chip_bytes()

@@ -4,7 +4,7 @@ import ./commands {
   chip_bytes, damage_slot, expect_warning, failure, on_new_machine, printed, unfinished_line,
   wide_chip, with_chip,
 }
-import ./helpers { Change, Shape, commit, new_store, page, restarted }
+import ./helpers { RandomCommit, Shape, commit, new_store, page, restarted }
 import ./layout { Layout }
 import ./log_model { Line, Pace, log_of, model_chip, quiet }
 import ./player { Player }
@@ -36,7 +36,7 @@ test "a forecast stops at its limit" {
 
 // A generated chip with a past: commits that may have been cut, counts that may be nearly full, and
 // perhaps a damaged page.
-data Used { shape: Shape, life: u8, commits: List<(Change, u8?)>, damaged: u8? }
+data Used { shape: Shape, life: u8, commits: List<(RandomCommit, u8?)>, damaged: u8? }
 
 fn Used.engine(self) -> Store {
   layout = Layout {
@@ -47,9 +47,9 @@ fn Used.engine(self) -> Store {
   }
 
   var engine = new_store(layout, 1 + Int(@life) % 40)
-  for (change, power) in @commits.first_items(8) {
-    count = if change.value % 8 == 7 { u64.max_value() - 20 } else { u64(change.value % 2) }
-    pages = change.pages(layout).map(given => page(given.number, count.be_bytes()))
+  for (drawn, power) in @commits.first_items(8) {
+    count = if drawn.value % 8 == 7 { u64.max_value() - 20 } else { u64(drawn.value % 2) }
+    pages = drawn.pages(layout).map(given => page(given.number, count.be_bytes()))
     engine.cut_power_after(power.map(bytes => Size(Int(bytes) * 23 % 400)))
     commit(edit engine, pages) catch _ {}  // It may be cut, or refused for wear.
     engine = restarted(engine)

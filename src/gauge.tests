@@ -1,12 +1,12 @@
-import ./helpers { Change, Shape, commit, new_store, restarted }
+import ./helpers { RandomCommit, Shape, commit, new_store, restarted }
 import ./store { WornOut }
 
 test "a gauge has the engine's wear after every commit, and refuses the same ones" (
   shape: Shape,
   life: u8,
-  first: Change,
+  first: RandomCommit,
   cut: u8,
-  changes: List<Change?>,
+  commits: List<RandomCommit?>,
 ) {
   layout = shape.layout()
   var engine = new_store(layout, 1 + Int(life) % 12)
@@ -15,8 +15,8 @@ test "a gauge has the engine's wear after every commit, and refuses the same one
   engine = restarted(engine)
 
   var gauge = Gauge.new(engine)
-  for change in changes {
-    pages = change?.pages(layout) else []
+  for drawn in commits {
+    pages = drawn?.pages(layout) else []
     var worn: Size? = none
     commit(edit engine, pages) catch WornOut(refusal) { worn = refusal.slot }
     expect gauge.commit(pages.map(page => page.number)) == worn

@@ -31,7 +31,7 @@ pub fn contents(engine: Store) -> List<List<u8>> {
 
 // The plain model of a commit.
 pub fn applied(take model: List<List<u8>>, pages: [Page]) -> List<List<u8>> {
-  for change in pages { model[change.number] = change.contents }
+  for written in pages { model[written.number] = written.contents }
   model
 }
 
@@ -44,9 +44,9 @@ pub fn Shape.layout(self) -> Layout {
 }
 
 // A generated commit, which fits any layout with two bytes to a page.
-pub data Change { first: u8, size: u8, value: u8 }
+pub data RandomCommit { first: u8, size: u8, value: u8 }
 
-pub fn Change.pages(self, layout: Layout) -> List<Page> {
+pub fn RandomCommit.pages(self, layout: Layout) -> List<Page> {
   size = 1 + Int(@size) % min(layout.largest_commit(), layout.pages)
   List.filled_by(size, index => page((Int(@first) + index) % layout.pages, [@value, u8(index)]))
 }

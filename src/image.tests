@@ -1,7 +1,7 @@
 import codec
 import system { FakeDisk }
 import ./chip { PowerCut }
-import ./helpers { Change, Shape, applied, commit, contents, new_store, page, restarted }
+import ./helpers { RandomCommit, Shape, applied, commit, contents, new_store, page, restarted }
 
 with Fs, Disk, FileInfo, FileControl = FakeDisk.new()
 
@@ -116,7 +116,7 @@ test "a commit isn't built on pages that a failed sync lost" {
 }
 
 // One run of the command. If `good_syncs` is given, the disk fails after that many.
-data Run { change: Change?, good_syncs: u8?, loses_power: Bool }
+data Run { drawn: RandomCommit?, good_syncs: u8?, loses_power: Bool }
 
 fn first_bytes(engine: Store) -> List<List<u8>> { contents(engine).map(bytes => copy bytes[..2]) }
 
@@ -127,7 +127,7 @@ fn carry_out(run: Run, possible: List<List<List<u8>>>) -> List<List<List<u8>>> {
   before = first_bytes(image.engine)
   expect possible.has(before)
 
-  pages = run.change?.pages(image.engine.layout()) else []
+  pages = run.drawn?.pages(image.engine.layout()) else []
   after = applied(before, pages)
   image.commit(pages) catch io.Error(_) { return [before, after] }
   [after]

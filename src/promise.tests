@@ -1,10 +1,10 @@
-import ./helpers { Change, Shape, page }
+import ./helpers { RandomCommit, Shape, page }
 
 // The proof is about runs that return. This looks for one that panics, on chips that wear out too.
-test "the promise runs to its end" (shape: Shape, endurance: u8, tries: List<(Change, u8?)>) {
+test "the promise runs to its end" (shape: Shape, endurance: u8, tries: List<(RandomCommit, u8?)>) {
   layout = shape.layout()
-  attempts = tries.map(((change, power)) => Attempt {
-    pages: if change.size % 5 == 4 { [] } else { change.pages(layout) },
+  attempts = tries.map(((drawn, power)) => Attempt {
+    pages: if drawn.size % 5 == 4 { [] } else { drawn.pages(layout) },
     cut_after: power.map(bytes => Size(Int(bytes) * 7 % 600)),
   })
 

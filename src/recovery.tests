@@ -1,5 +1,7 @@
 import ./chip { PowerCut }
-import ./helpers { Change, Seal, Shape, applied, commit, contents, new_store, page, restarted }
+import ./helpers {
+  RandomCommit, Seal, Shape, applied, commit, contents, new_store, page, restarted,
+}
 import ./record { Entry }
 import ./store { DamagedPage, Salvage, Store, WornOut }
 
@@ -45,7 +47,9 @@ fn expect_recovery(take engine: Store) {
 
 // Two pages and one page in turn, where the journal has room for two.
 fn nth_commit(layout: Layout, step: Int) -> List<Page> {
-  Change { first: u8.wrap(step / 2), size: u8.wrap(step), value: u8.wrap(step + 1) }.pages(layout)
+  RandomCommit { first: u8.wrap(step / 2), size: u8.wrap(step), value: u8.wrap(step + 1) }.pages(
+    layout
+  )
 }
 
 test "a cut at every byte of every commit, until every page has been in every slot" {
@@ -92,10 +96,10 @@ test "a cut at every byte of a different commit that follows a cut" {
   }
 }
 
-test "cuts may come one after another" (shape: Shape, attempts: List<(Change, u8)>) {
+test "cuts may come one after another" (shape: Shape, attempts: List<(RandomCommit, u8)>) {
   var engine = new_store(shape.layout())
-  for (change, power) in attempts {
-    _ = commit_until_cut(edit engine, change.pages(shape.layout()), Int(power) * 7 % 400)
+  for (drawn, power) in attempts {
+    _ = commit_until_cut(edit engine, drawn.pages(shape.layout()), Int(power) * 7 % 400)
   }
 
   expect_recovery(engine)
@@ -156,10 +160,13 @@ fn commit_on_failing_disk(edit engine: Store, pages: [Page], nth: Int, fates: [F
   engine = Store.mount(engine.layout(), Chip.new(engine.chip.endurance, disk))
 }
 
-test "a disk may keep any of a batch's slots" (shape: Shape, tries: List<(Change, u8, [Fate; 3])>) {
+test "a disk may keep any of a batch's slots" (
+  shape: Shape,
+  tries: List<(RandomCommit, u8, [Fate; 3])>,
+) {
   var engine = new_store(shape.layout()), model = contents(engine)
-  for (change, nth, fates) in tries {
-    pages = change.pages(shape.layout())
+  for (drawn, nth, fates) in tries {
+    pages = drawn.pages(shape.layout())
     writes_before = engine.counters.writes
     commit_on_failing_disk(edit engine, pages, Int(nth) % 8, fates)
     if engine.counters.writes != writes_before {
@@ -242,10 +249,10 @@ fn readable(engine: Store) -> List<List<u8>?> {
   pages
 }
 
-test "one damaged slot costs at most the page in it" (shape: Shape, changes: List<Change>) {
+test "one damaged slot costs at most the page in it" (shape: Shape, commits: List<RandomCommit>) {
   layout = shape.layout()
   var engine = new_store(layout)
-  for change in changes { commit(edit engine, change.pages(layout)) }
+  for drawn in commits { commit(edit engine, drawn.pages(layout)) }
 
   for slot in 0..layout.slot_count() {
     var damaged = with_damage(engine, slot)
@@ -371,12 +378,12 @@ test "one damaged slot after a cut, at every step of two laps of the gap" {
   }
 }
 
-test "one damaged slot after any run of cuts" (shape: Shape, attempts: List<(Change, u8)>) {
+test "one damaged slot after any run of cuts" (shape: Shape, attempts: List<(RandomCommit, u8)>) {
   layout = shape.layout()
   var engine = new_store(layout), earlier = contents(engine)
-  for (change, power) in attempts {
+  for (drawn, power) in attempts {
     before = copy engine
-    _ = commit_until_cut(edit engine, change.pages(layout), Int(power) * 7 % 600)
+    _ = commit_until_cut(edit engine, drawn.pages(layout), Int(power) * 7 % 600)
     if engine.counters.writes != before.counters.writes { earlier = contents(before) }
   }
 
@@ -386,12 +393,12 @@ test "one damaged slot after any run of cuts" (shape: Shape, attempts: List<(Cha
 // Every commit here is done, so its pages are all in their own slots.
 test "damage to any stretch of the journal never brings back an old page" (
   shape: Shape,
-  changes: List<Change>,
+  commits: List<RandomCommit>,
 ) {
   layout = shape.layout()
   var engine = new_store(layout)
-  for change in changes.first_items(30) {
-    commit(edit engine, change.pages(layout))
+  for drawn in commits.first_items(30) {
+    commit(edit engine, drawn.pages(layout))
     var slots = copy engine.chip.slots
     end = engine.counters.sequence()
     for sequence in reverse max(end - layout.journal, 0)..end {
@@ -458,14 +465,14 @@ fn History.damage_each_stretch(self) {
 
 test "no damage mixes a commit's new pages with its old ones" (
   shape: Shape,
-  tries: List<(Change, u8, [Fate; 3], u32)>,
+  tries: List<(RandomCommit, u8, [Fate; 3], u32)>,
 ) {
   set_time_limit(120s)
   layout = shape.layout()
   var history = History.new(layout)
   all_slots = List.filled_by(layout.slot_count(), slot => Size(slot))
-  for (change, nth, fates, mask) in tries.first_items(30) {
-    history.attempt(Int(change.first), change.pages(layout).size, Int(nth) % 8, fates)
+  for (drawn, nth, fates, mask) in tries.first_items(30) {
+    history.attempt(Int(drawn.first), drawn.pages(layout).size, Int(nth) % 8, fates)
     history.damage_each_stretch()
     history.expect_one_moment(all_slots.filter(slot => ((mask >> slot) & 1) == 1))
   }

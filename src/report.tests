@@ -1,5 +1,5 @@
 import ./chip { Chip, PowerCut }
-import ./helpers { Change, Shape, commit, new_store, page, restarted }
+import ./helpers { RandomCommit, Shape, commit, new_store, page, restarted }
 import ./layout { Layout }
 import ./record
 
@@ -53,15 +53,15 @@ fn reported_wear(text: Str) -> List<Int?> {
 
 test "the report counts every write, even one that's cut" (
   shape: Shape,
-  tries: List<(Change, u8)>,
+  tries: List<(RandomCommit, u8)>,
 ) {
   layout = shape.layout()
   var engine = new_store(layout), counts = List.filled(layout.slot_count(), 0)
-  for (change, power) in tries {
+  for (drawn, power) in tries {
     budget = Int(power) * 7 % 600
     var left = budget
     engine.cut_power_after(budget)
-    engine.commit(change.pages(layout), (_, slots) => {
+    engine.commit(drawn.pages(layout), (_, slots) => {
       for slot in slots {
         if left > 0 { counts[slot] += 1 }
         left -= record.slot_size(layout)

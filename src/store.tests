@@ -1,4 +1,4 @@
-import ./helpers { Change, Shape, applied, commit, contents, new_store, page, restarted }
+import ./helpers { RandomCommit, Shape, applied, commit, contents, new_store, page, restarted }
 
 const small = Layout { pages: 3, page_size: 2, journal: 8, gap_every: 3 }
 
@@ -8,11 +8,14 @@ test "a new chip reads as zeros, and a short page is padded" {
   expect contents(engine) == [[0, 0], [7, 0], [0, 0]]
 }
 
-test "pages match a plain list, and the gap keeps time" (shape: Shape, changes: List<Change>) {
+test "pages match a plain list, and the gap keeps time" (
+  shape: Shape,
+  commits: List<RandomCommit>,
+) {
   layout = shape.layout()
   var engine = new_store(layout), model = contents(engine), writes = 0
-  for change in changes {
-    pages = change.pages(layout)
+  for drawn in commits {
+    pages = drawn.pages(layout)
     commit(edit engine, pages)
     model = applied(model, pages)
     writes += pages.size
@@ -36,10 +39,13 @@ test "a commit that's refused changes nothing" {
   expect engine == new_store(small)
 }
 
-test "every slot that changes is handed over to be saved" (shape: Shape, changes: List<Change>) {
+test "every slot that changes is handed over to be saved" (
+  shape: Shape,
+  commits: List<RandomCommit>,
+) {
   var engine = new_store(shape.layout()), saved = copy engine.chip.slots
-  for change in changes {
-    engine.commit(change.pages(shape.layout()), (chip, slots) => {
+  for drawn in commits {
+    engine.commit(drawn.pages(shape.layout()), (chip, slots) => {
       for slot in slots { saved[slot] = chip.slots[slot] }
       expect saved == chip.slots
     })
@@ -62,11 +68,11 @@ test "the latest slots are those of the last commit and move, and no others" {
 
 // One slot may take the journal's records in two commits in a row, if the gap passes it between
 // them.
-fn expect_bookkeeping_to_wander(layout: Layout, changes: [Change]) {
+fn expect_bookkeeping_to_wander(layout: Layout, commits: [RandomCommit]) {
   var engine = new_store(layout), streaks = List.filled(layout.slot_count(), 0)
-  for change in changes {
+  for drawn in commits {
     var used = Set<Size>()
-    engine.commit(change.pages(layout), (chip, slots) => {
+    engine.commit(drawn.pages(layout), (chip, slots) => {
       for slot in slots {
         if record.decode(layout, chip.slots[slot].bytes) is not :page(_, _) { used.add(slot) }
       }
@@ -87,14 +93,17 @@ test "no slot takes bookkeeping in three commits in a row" {
     gap_every: each(1..=3),
   }
 
-  change = Change { first: 0, size: u8(each(0..3)), value: 1 }
-  expect_bookkeeping_to_wander(layout, List.filled(200, change))
+  drawn = RandomCommit { first: 0, size: u8(each(0..3)), value: 1 }
+  expect_bookkeeping_to_wander(layout, List.filled(200, drawn))
 }
 
-test "bookkeeping wanders under any pattern of commits" (shape: Shape, pattern: List<Change>) {
-  var changes = List<Change>()
-  for _ in 0..20 { changes.extend(pattern.first_items(20)) }
-  expect_bookkeeping_to_wander(shape.layout(), changes)
+test "bookkeeping wanders under any pattern of commits" (
+  shape: Shape,
+  pattern: List<RandomCommit>,
+) {
+  var commits = List<RandomCommit>()
+  for _ in 0..20 { commits.extend(pattern.first_items(20)) }
+  expect_bookkeeping_to_wander(shape.layout(), commits)
 }
 
 test "one hot page wears every slot alike" {
@@ -117,11 +126,11 @@ test "a slot takes exactly as many writes as it tolerates" {
   expect contents(engine) == [[6, 0], [0, 0], [5, 0]]
 }
 
-test "wearing out changes nothing" (shape: Shape, change: Change, endurance: u8) {
+test "wearing out changes nothing" (shape: Shape, drawn: RandomCommit, endurance: u8) {
   var engine = new_store(shape.layout(), 1 + Int(endurance) % 30)
   loop {
     before = copy engine
-    commit(edit engine, change.pages(shape.layout())) catch WornOut(_) {
+    commit(edit engine, drawn.pages(shape.layout())) catch WornOut(_) {
       expect engine == before
       return
     }
@@ -130,15 +139,15 @@ test "wearing out changes nothing" (shape: Shape, change: Change, endurance: u8)
 
 test "a commit is refused only if it would outwear a slot" (
   shape: Shape,
-  changes: List<Change>,
+  commits: List<RandomCommit>,
   endurance: u8,
 ) {
   layout = shape.layout()
   var engine = new_store(layout, 1 + Int(endurance) % 8)
-  for change in changes {
+  for drawn in commits {
     var sturdy = Store.mount(layout, Chip.new(1000, engine.chip.slots))
-    commit(edit sturdy, change.pages(layout))
-    commit(edit engine, change.pages(layout)) catch WornOut(worn) {
+    commit(edit sturdy, drawn.pages(layout))
+    commit(edit engine, drawn.pages(layout)) catch WornOut(worn) {
       expect sturdy.chip.slots[worn.slot].wear > engine.chip.endurance
       continue
     }

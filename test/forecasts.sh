@@ -1,10 +1,7 @@
 #!/bin/sh
 # Forecasts of a long life have to come soon. Each answer is what the engine itself reached.
 set -eu
-
-expect() {
-  [ "$1" = "$2" ] || { echo "expected '$2', but got '$1'"; exit 1; }
-}
+. "$(dirname "$0")/helpers.sh"
 
 # It's stopped after this many seconds of the processor's time, so a busy machine doesn't count.
 forecast_within() { (ulimit -t "$1"; shift; "$PROGRAM" forecast "$@" | sed -n '1p;$p'); }

@@ -1,11 +1,8 @@
 #!/bin/sh
 # Takes the largest chip, a file of 200 MB, through its largest commit, a power cut and damage.
 set -eu
+. "$(dirname "$0")/helpers.sh"
 trap 'rm -f chip pages log' EXIT
-
-expect() {
-  [ "$1" = "$2" ] || { echo "expected '$2', but got '$1'"; exit 1; }
-}
 
 "$PROGRAM" format chip --pages 32768 --page-size 4096 --journal 16384 --gap-every 1
 

@@ -1,10 +1,7 @@
 #!/bin/sh
 # Joins runs on one chip by pipes. A run that holds the chip while it waits on a pipe can hang them all.
 set -eu
-
-expect() {
-  [ "$1" = "$2" ] || { echo "expected '$2', but got '$1'"; exit 1; }
-}
+. "$(dirname "$0")/helpers.sh"
 
 # A run that hangs is stopped, and so doesn't print what's expected.
 gapring() { timeout 20 "$PROGRAM" "$@"; }

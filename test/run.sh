@@ -1,10 +1,7 @@
 #!/bin/sh
 # Drives the built program, $PROGRAM, on real files. It runs in an empty folder.
 set -eu
-
-expect() {
-  [ "$1" = "$2" ] || { echo "expected '$2', but got '$1'"; exit 1; }
-}
+. "$(dirname "$0")/helpers.sh"
 
 # Cut the power at every fifth byte of a commit and its moves, each time on the same worn chip.
 "$PROGRAM" format chip --pages 2 --page-size 2 --journal 8 --gap-every 1

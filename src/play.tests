@@ -245,6 +245,20 @@ test "wear only stops a line with nothing left if it names an unfinished commit"
   })
 }
 
+test "write, play and forecast agree on which request with nothing left wear stops" with scenarios {
+  on_new_machine(() => {
+    cut_frail_chip(110)  // Page 0 is in its own slot, and page 1's is torn.
+    write_file("log", "2=\n0=aa\n")
+    expect run_command("write chip 0=aa --if-changed")
+      == failure(4, "slot 1 is worn out, so what the cut left can't be finished")
+    expect run_command("play chip log --if-changed")
+      == failure(4, "line 2: slot 1 is worn out, so the commit wasn't made")
+    expect printed("forecast chip --log log --if-changed --passes 5")
+      == "slot 1 wears out after 1 more commit\nthat is 0 whole passes of the log\n"
+        + "wear: least 0, mean 0, most 1, of 1 tolerated\n"
+  })
+}
+
 test "a run that damage or an overflow stops marks the lines that had nothing left" with scenarios {
   (last, exit_code) = each(("2+0", 5), ("1+18446744073709551615", 2))
   with_chip(wide_chip, () => {

@@ -12,6 +12,12 @@ expect "$({ sleep 1; gapring read chip 8; } | sed 's/^8=/9=/' | gapring play chi
   "played 1 commit, skipped 0"
 expect "$(gapring read chip 9)" 9=c0ffee000000000000000000
 
+# A piped log's last line needs no ending, and the station counts on from what it added.
+gapring format counted --pages 2 --page-size 8 --journal 8
+expect "$(printf '0+5 1+5\r\n0+2\t1+2' | gapring play counted /dev/stdin)" "played 2 commits, skipped 0"
+expect "$(gapring station counted --kinds 1 --faults 3)" "fault 1: 10
+total: 10"
+
 # Every command gets its turn while a run waits for more of its log, however that's piped to it.
 use_chip() {
   sleep 1

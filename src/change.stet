@@ -1,8 +1,9 @@
 // A commit as the user writes it: PAGE=HEX replaces a page, and PAGE+N adds to its count.
 import codec
+import ./chip { Chip }
 import ./layout { Layout }
 import ./record { Page }
-import ./store { DamagedPage, Store }
+import ./store { DamagedPage, Store, WornOut }
 
 // A page's count is a big-endian number in its first bytes.
 pub const count_size = 8
@@ -192,8 +193,24 @@ pub proof fn only_adding_zero_alters_nothing(
   claim alters(before, page) == (amount != 0)
 }
 
-// Changes that were all left out can't be reported as done while this is so, since one damaged
-// journal entry could still take back what their pages read as.
+// Commits `pages`, which are what's left of these changes. `save` is as for `Store.commit`.
+//
+// With nothing left, that only finishes what a cut left undone. If wear prevents it, the changes
+// are still done, since their pages already read as was asked. The exception is a page of the
+// unfinished commit, which one damaged journal entry could still take back.
+//
+// A forecast's Rehearsal has a twin of this rule, so a change here needs the same change there.
+pub fn commit_remaining<E>(
+  changes: [Change],
+  pages: [Page],
+  edit engine: Store,
+  save: fn(Chip, [Size]) fails E,
+) {
+  engine.commit(pages, save) catch WornOut(worn) {
+    if not pages.is_empty() or names_unfinished(changes, engine) { fail worn }
+  }
+}
+
 pub fn names_unfinished(changes: [Change], engine: Store) -> Bool {
   changes.any(change => engine.is_unfinished(change.page))
 }

@@ -7,6 +7,7 @@
 // when the chip is next opened for commits. So the file's writes wander as the chip's do.
 import crc
 import io
+import ./change { Change }
 import ./chip { Chip, Endurance, Slot }
 import ./layout { Interval, JournalSize, Layout, PageCount, PageSize }
 import ./player { Player }
@@ -72,6 +73,10 @@ pub fn Image.cut_power_after(edit self, bytes: Size?) { @engine.cut_power_after(
 
 pub fn Image.commit(edit self, pages: [Page]) {
   @engine.commit(pages, (chip, slots) => save(@file, chip, slots))
+}
+
+pub fn Image.commit_remaining(edit self, changes: [Change], pages: [Page]) {
+  change.commit_remaining(changes, pages, edit @engine, (chip, slots) => save(@file, chip, slots))
 }
 
 pub fn Image.play(edit self, edit player: Player, at: Size) {

@@ -109,12 +109,9 @@ fn write(path: Path, words: [Text], options: Write) {
 
   var pages = change.pages_for(changes, chip.engine)
   if options.if_changed { pages = change.without_unchanged(pages, chip.engine) }
-  if pages.is_empty() {
-    finish(edit chip) catch Complaint(worn) {
-      if change.names_unfinished(changes, chip.engine) { fail worn }
-    }
-  } else {
-    chip.commit(pages)
+  chip.commit_remaining(changes, pages) catch WornOut(worn) {
+    if pages.is_empty() { fail cannot_finish(worn) }
+    fail worn
   }
 }
 
@@ -155,13 +152,15 @@ fn recover(path: Path, power: Power) {
   finish(edit chip)
 }
 
-// It has no commit of its own to refuse, and the one that it finishes has been made.
 fn finish(edit chip: Image) {
-  chip.commit([]) catch WornOut(worn) {
-    fail Complaint {
-      trouble: :worn_out,
-      message: "slot {worn.slot} is worn out, so what the cut left can't be finished",
-    }
+  chip.commit([]) catch WornOut(worn) { fail cannot_finish(worn) }
+}
+
+// For a run with no commit of its own to refuse. The one that it would finish has been made.
+fn cannot_finish(worn: WornOut) -> Complaint {
+  Complaint {
+    trouble: :worn_out,
+    message: "slot {worn.slot} is worn out, so what the cut left can't be finished",
   }
 }
 

@@ -16,12 +16,9 @@ pub fn Player.play<E>(edit self, at: Size, edit engine: Store, save: fn(Chip, [S
     fail stop
   }
 
-  // With no pages, this only finishes what a cut left undone, which the line may not need.
-  engine.commit(pages, save) catch WornOut(worn) {
-    if not pages.is_empty() or change.names_unfinished(@log.commits[at].changes, engine) {
-      @catch_up(at, edit engine, save)
-      fail worn
-    }
+  change.commit_remaining(@log.commits[at].changes, pages, edit engine, save) catch WornOut(worn) {
+    @catch_up(at, edit engine, save)
+    fail worn
   }
 
   @is_mark_behind = pages.is_empty()

@@ -1,4 +1,5 @@
 // A commit as the user writes it: PAGE=HEX replaces a page, and PAGE+N adds to its count.
+// A forecast's Draft has a twin of what each change does to its page, in draft.stet.
 import codec
 import ./chip { Chip }
 import ./layout { Layout }

@@ -1,5 +1,7 @@
 // The pages as a forecast's changes leave them, which decides what overflows and what's unchanged.
 // There's no taking a change back, since a forecast ends at the first commit that isn't made.
+//
+// It's a twin of `change.pages_for` and `change.without_unchanged`, and has to agree with them.
 import ./change { BadChange, Change, count_size }
 import ./store { DamagedPage, Store }
 

@@ -135,6 +135,9 @@ pub fn Log.mark_page_after(self, count: Size, layout: Layout) -> Page? {
 //
 // If every change is left out, there are none, and a later commit's mark counts this one too. But
 // the last commit has no later one, and the next run mustn't play it again, so it keeps its mark.
+//
+// `Rehearsal.play` in forecast.stet is a twin of this, which picks the same pages. So a change here
+// needs the same change there. They're kept apart, and forecast.tests compares them.
 pub fn Log.pages_for(self, at: Size, engine: Store, if_changed: Bool = false) -> List<Page> {
   spec layout = engine.counters.layout
   claim if engine.is_sound() and @fits(layout) {

@@ -4,6 +4,9 @@
 // of its entries are whole. A move copies the neighbor into the gap, and then notes the new
 // counters in the journal. It has happened once that note is whole, and until then the neighbor is
 // untouched.
+//
+// A forecast's Gauge is a twin of this, which counts the same slots in the same order. So a change
+// here needs the same change in gauge.stet. They're kept apart, and gauge.tests compares them.
 import ./counters { Counters }
 import ./record { Entry, Page, Record }
 import ./recovery { State }

@@ -17,7 +17,7 @@ pub fn Draft.apply(edit self, given: Change) -> Bool {
   match given.action {
     :set(contents) => @set(given.page, contents)
     :add(amount) => {
-      if not @add(given.page, amount) { fail BadChange.overflow(given.page) }
+      @add(given.page, amount)
       amount != 0
     }
   }
@@ -40,13 +40,12 @@ fn is_same_once_padded(first: [u8], second: [u8]) -> Bool {
   long.starts_with(short) and long[short.size..].all(byte => byte == 0)
 }
 
-// Returns false if the sum doesn't fit.
-pub fn Draft.add(edit self, number: Size, amount: u64) -> Bool {
+// Fails if the sum doesn't fit.
+pub fn Draft.add(edit self, number: Size, amount: u64) {
   edit contents = @page(number)
   if contents.size < count_size { contents.grow_to(count_size, 0) }
-  count = contents.load_be64(0).checked_add(amount) else return false
+  count = contents.load_be64(0).checked_add(amount) else fail BadChange.overflow(number)
   contents.store_be64(0, count)
-  true
 }
 
 fn Draft.page(edit self, number: Size) -> edit List<u8> fails DamagedPage | store.Refusal {

@@ -1,8 +1,8 @@
 // How long a chip will last under the station's faults, or under a log's commits. The engine would
 // take minutes to make them all, so a Gauge counts their wear and a Draft follows their pages.
-import ./change
+import ./change { BadChange }
 import ./draft { Draft }
-import ./gauge { Gauge }
+import ./gauge { Gauge, Verdict }
 import ./log { Log }
 import ./report
 import ./station { Kinds, Station }
@@ -16,10 +16,10 @@ pub fn forecast(engine: Store, kinds: Kinds, seed: Int, limit: Size?) -> Text {
   while faults != limit {
     pages = machine.next_pages()
     for page in pages {
-      if not draft.add(page, 1) { fail station.Problem.count_full(page) }
+      draft.add(page, 1) catch BadChange(_) { fail station.Problem.count_full(page) }
     }
 
-    if gauge.commit(pages) is some(slot) {
+    if gauge.commit(pages) is :worn_out(slot) {
       return describe(gauge, "slot {slot} wears out after", faults)
     }
 
@@ -45,7 +45,7 @@ pub fn forecast_log(engine: Store, log: Log, limit: Size?, if_changed: Bool) -> 
   var rehearsal = Rehearsal.new(engine, log, if_changed), passes = 0, commits = 0
   while passes != limit {
     for at in 0..log.commits.size {
-      if explained(() => rehearsal.play(at), line: log.commits[at].line) is some(slot) {
+      if explained(() => rehearsal.play(at), line: log.commits[at].line) is :worn_out(slot) {
         return describe_passes(rehearsal.gauge, "slot {slot} wears out after", commits, passes)
       }
 
@@ -79,8 +79,8 @@ fn Rehearsal.new(engine: Store, log: Log, if_changed: Bool) -> Rehearsal {
   Rehearsal { engine, log, if_changed, draft: Draft.new(engine), gauge: Gauge.new(engine) }
 }
 
-// Returns the slot that's too worn, if that stops the run at this commit.
-fn Rehearsal.play(edit self, at: Size) -> Size? {
+// Plays the commit that's next. A worn-out slot stops the run.
+fn Rehearsal.play(edit self, at: Size) -> Verdict {
   changes = @log.commits[at].changes
   @pages.clear()
   for given in changes {
@@ -92,12 +92,12 @@ fn Rehearsal.play(edit self, at: Size) -> Size? {
   if @log.mark_page is some(page) and not can_mark_wait { @pages.push(page) }
 
   // Wear only refuses an empty commit if no commit can be made, so the engine is still up to date.
-  if @gauge.commit(@pages) is some(slot)
+  if @gauge.commit(@pages) is :worn_out(slot)
       and (not @pages.is_empty() or change.names_unfinished(changes, @engine)) {
     if @is_mark_behind and @log.mark_page is some(page) { _ = @gauge.commit([page]) }
-    return slot
+    return :worn_out(slot)
   }
 
   @is_mark_behind = @pages.is_empty()
-  none
+  :made
 }

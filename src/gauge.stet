@@ -4,6 +4,9 @@ import ./chip { Endurance }
 import ./counters { Counters }
 import ./store { Store }
 
+// What would come of a commit.
+pub type Verdict = made | worn_out(slot: Size)
+
 pub type Gauge {
   pub readonly endurance: Endurance,
   pub readonly wear: List<Size>,
@@ -22,8 +25,8 @@ pub fn Gauge.new(engine: Store) -> Gauge {
 }
 
 // Counts what `Store.commit` would write for these pages. If it would be refused for wear, this
-// counts nothing, and returns the slot that's too worn.
-pub fn Gauge.commit(edit self, pages: [Size]) -> Size? {
+// counts nothing.
+pub fn Gauge.commit(edit self, pages: [Size]) -> Verdict {
   var counters = copy @counters
   @planned.clear()
   plan_finish(edit @planned, edit counters, @stranded)
@@ -37,7 +40,7 @@ pub fn Gauge.commit(edit self, pages: [Size]) -> Size? {
   for at, slot in @planned {
     if @wear[slot] == @endurance {
       for counted in @planned[..at] { @wear[counted] -= 1 }
-      return slot
+      return :worn_out(slot)
     }
 
     @wear[slot] += 1
@@ -45,7 +48,7 @@ pub fn Gauge.commit(edit self, pages: [Size]) -> Size? {
 
   @counters = counters
   @stranded.clear()
-  none
+  :made
 }
 
 // Adds these pages' own slots, and then those of each move that's due.

@@ -17,9 +17,9 @@ test "a gauge has the engine's wear after every commit, and refuses the same one
   var gauge = Gauge.new(engine)
   for drawn in commits {
     pages = drawn?.pages(layout) else []
-    var worn: Size? = none
-    commit(edit engine, pages) catch WornOut(refusal) { worn = refusal.slot }
-    expect gauge.commit(pages.map(page => page.number)) == worn
+    var verdict = Verdict.made
+    commit(edit engine, pages) catch WornOut(refusal) { verdict = :worn_out(refusal.slot) }
+    expect gauge.commit(pages.map(page => page.number)) == verdict
     expect gauge.wear == engine.chip.wear()
   }
 }

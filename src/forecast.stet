@@ -10,57 +10,68 @@ import ./store { Store }
 import ./trouble { Complaint, explained }
 
 // Follows the station's commits until the chip would wear out, or has counted `limit` faults.
-pub fn forecast(engine: Store, kinds: Kinds, seed: Int, limit: Size?) -> Text {
-  var machine = Station.new(engine.layout(), kinds, seed), faults = 0
+pub fn of_station(engine: Store, kinds: Kinds, seed: Int, limit: Size?) -> Text {
+  var machine = Station.new(engine.layout(), kinds, seed)
   var draft = Draft.new(engine), gauge = Gauge.new(engine)
-  while faults != limit {
+  life = repeat_until_worn(limit, pass_size: 1, commit: _ => {
     pages = machine.next_pages()
     for page in pages {
       draft.add(page, 1) catch BadChange(_) { fail station.Problem.count_full(page) }
     }
 
-    if gauge.commit(pages) is :worn_out(slot) {
-      return describe(gauge, "slot {slot} wears out after", faults)
-    }
+    gauge.commit(pages)
+  })
 
-    faults += 1
-  }
-
-  describe(gauge, "nothing wears out in", faults)
-}
-
-fn describe(gauge: Gauge, outcome: Str, faults: Int) -> Text {
-  "{outcome} {faults.with_noun("more fault", "more faults")}\n"
-    + "a total at a fixed address would last for {gauge.endurance.with_commas()} in all\n"
-    + report.summary(gauge.wear, gauge.endurance)
+  remark = "a total at a fixed address would last for {gauge.endurance.with_commas()} in all"
+  describe(life, "more fault", remark, gauge)
 }
 
 // Follows the whole log over and over, whatever its mark holds, until the chip would wear out or
 // `limit` passes are done. Each pass is one run of `play`.
-pub fn forecast_log(engine: Store, log: Log, limit: Size?, if_changed: Bool) -> Text {
+pub fn of_log(engine: Store, log: Log, limit: Size?, if_changed: Bool) -> Text {
   if log.commits.is_empty() {
     fail Complaint { trouble: :request, message: "the log has no commits" }
   }
 
-  var rehearsal = Rehearsal.new(engine, log, if_changed), passes = 0, commits = 0
-  while passes != limit {
-    for at in 0..log.commits.size {
-      if explained(() => rehearsal.play(at), line: log.commits[at].line) is :worn_out(slot) {
-        return describe_passes(rehearsal.gauge, "slot {slot} wears out after", commits, passes)
-      }
+  var rehearsal = Rehearsal.new(engine, log, if_changed)
+  life = repeat_until_worn(limit, pass_size: log.commits.size, commit: at => {
+    explained(() => rehearsal.play(at), line: log.commits[at].line)
+  })
 
+  remark = "that is {life.passes.with_noun("whole pass", "whole passes")} of the log"
+  describe(life, "more commit", remark, rehearsal.gauge)
+}
+
+// How many commits and whole passes were made, and the slot that refused the next one, if any did.
+data Life { commits: Int, passes: Int, worn_slot: Size? }
+
+// Makes up to `limit` passes of `pass_size` commits. `commit` is given its position in the pass.
+fn repeat_until_worn<E>(
+  limit: Size?,
+  pass_size: Size,
+  commit: fn(Size) -> Verdict fails E,
+) -> Life {
+  var commits = 0, passes = 0
+  while passes != limit {
+    for at in 0..pass_size {
+      if commit(at) is :worn_out(slot) { return Life { commits, passes, worn_slot: slot } }
       commits += 1
     }
 
     passes += 1
   }
 
-  describe_passes(rehearsal.gauge, "nothing wears out in", commits, passes)
+  Life { commits, passes, worn_slot: none }
 }
 
-fn describe_passes(gauge: Gauge, outcome: Str, commits: Int, passes: Int) -> Text {
-  "{outcome} {commits.with_noun("more commit")}\n"
-    + "that is {passes.with_noun("whole pass", "whole passes")} of the log\n"
+fn describe(life: Life, noun: Str, remark: Str, gauge: Gauge) -> Text {
+  ending = if life.worn_slot is some(slot) {
+    "slot {slot} wears out after"
+  } else {
+    "nothing wears out in"
+  }
+
+  "{ending} {life.commits.with_noun(noun)}\n{remark}\n"
     + report.summary(gauge.wear, gauge.endurance)
 }
 

@@ -16,7 +16,7 @@ fn summary_of(engine: Store) -> Text { report.summary(engine.chip.wear(), engine
 
 test "the forecast comes true, and the chip outlasts a fixed address" {
   var engine = new_store(small, endurance: 2000), machine = Station.new(small, 3, 1), faults = 0
-  predicted = forecast(engine, 3, 1, none)
+  predicted = of_station(engine, 3, 1, none)
   loop {
     commit(edit engine, machine.next_fault(engine)) catch WornOut(_) { break }
     faults += 1
@@ -31,7 +31,7 @@ test "the forecast comes true, and the chip outlasts a fixed address" {
 }
 
 test "a forecast stops at its limit" {
-  expect forecast(new_store(small), 3, 1, 5).starts_with("nothing wears out in 5 more faults\n")
+  expect of_station(new_store(small), 3, 1, 5).starts_with("nothing wears out in 5 more faults\n")
 }
 
 // A generated chip with a past: commits that may have been cut, counts that may be nearly full, and
@@ -113,7 +113,7 @@ test "the station's forecast is just what the engine does" (
   engine = chip.engine()
   (count, faults) = (1 + Int(kinds) % chip.shape.pages, limit.map(most => Size(most)))
   expected = explained(() => run_station(engine, count, seed, faults)) catch stop {
-    expect explained(() => forecast(engine, count, seed, faults)) fails Complaint {
+    expect explained(() => of_station(engine, count, seed, faults)) fails Complaint {
       trouble,
       message,
     }
@@ -122,7 +122,7 @@ test "the station's forecast is just what the engine does" (
     return
   }
 
-  expect forecast(engine, count, seed, faults) == expected
+  expect of_station(engine, count, seed, faults) == expected
 }
 
 // There are few, so that many alter nothing, and some set a count that another has added up to.
@@ -161,13 +161,13 @@ test "a log's forecast is just what the engine does" (
   log = Log.parse(text, layout, if is_marked { layout.pages - 1 } else { none })
   limit: Size? = if if_changed { Size(passes else 200) } else { passes.map(most => Size(most)) }
   expected = explained(() => run_log(engine, log, limit, if_changed)) catch stop {
-    expect forecast_log(engine, log, limit, if_changed) fails Complaint { trouble, message }
+    expect of_log(engine, log, limit, if_changed) fails Complaint { trouble, message }
       and trouble == stop.trouble
       and message == stop.message
     return
   }
 
-  expect forecast_log(engine, log, limit, if_changed) == expected
+  expect of_log(engine, log, limit, if_changed) == expected
 }
 
 test "a forecast is of the station or of a log, and not of both" with scenarios {

@@ -5,7 +5,7 @@ import io
 import system
 import ./change
 import ./chip { Endurance }
-import ./forecast { forecast, forecast_log }
+import ./forecast
 import ./image { BadImage, Image, Loaded }
 import ./layout { Interval, JournalSize, Layout, PageCount, PageSize }
 import ./log { Log }
@@ -205,10 +205,10 @@ fn run_forecast(path: Path, outlook: Outlook) {
   if outlook.log is some(file) {
     log = Log.parse(io.read(file.path()), engine.layout(), outlook.mark)
     if log.has_unfinished_line { io.print_error(unfinished_warning) }
-    io.write_stdout(forecast_log(engine, log, outlook.passes, outlook.if_changed))
+    io.write_stdout(forecast.of_log(engine, log, outlook.passes, outlook.if_changed))
   } else {
     (kinds, seed) = (outlook.kinds else default_kinds, outlook.seed else default_seed)
-    io.write_stdout(forecast(engine, kinds, seed, outlook.faults))
+    io.write_stdout(forecast.of_station(engine, kinds, seed, outlook.faults))
   }
 }
 

@@ -39,23 +39,7 @@ pub spec fn Log.is_marked(self, layout: Layout, contents: [[u8]], count: Size) -
   contents[page] == expected.bytes(layout) or contents[page] == expected.earlier_bytes(layout)
 }
 
-// Leaves out a last line that has no ending.
-fn finished_lines(text: [u8]) -> [u8] {
-  last = text.find_last('\n') else return []
-  text[..last + 1]
-}
-
-// The first CR that's followed by any byte but LF. One at the very end may still get its LF.
-fn find_stray_cr(text: [u8]) -> Size? {
-  for at in 0..text.size - 1 {
-    if text[at] == '\r' and text[at + 1] != '\n' { return at }
-  }
-
-  none
-}
-
-// Fails on the first line that's wrong whatever the pages hold. A marked log may still be being
-// written, so a last line with no ending is left out of it.
+// Fails on the first line that's wrong whatever the pages hold.
 pub fn Log.parse(text: [u8], layout: Layout, mark_page: Size? = none) -> Log {
   claim if succeeds { result.mark_page == mark_page and result.fits(layout) }
   claim if succeeds {
@@ -64,28 +48,46 @@ pub fn Log.parse(text: [u8], layout: Layout, mark_page: Size? = none) -> Log {
 
   if mark_page is some(page) { mark.check_page(layout, page) }
 
-  // The lines before a stray CR's are checked first, since one of them may be wrong too.
-  stray_cr = find_stray_cr(text)
-  is_all_read = stray_cr is none and mark_page is none
-  lines = if is_all_read { text } else { finished_lines(text[..stray_cr else text.size]) }
+  var commits = List<Commit>(), latest = Mark {}, has_unfinished_line = false
+  var start = 0, number: Size = 0
+  while start < text.size {
+    invariant start == 0 or start == text.size or text[start - 1] == '\n'
+    invariant every at in 1..start { text[at - 1] != '\r' or text[at] == '\n' }
 
-  var commits = List<Commit>(), latest = Mark {}
-  for index, line in lines.split_inclusive('\n') {
+    line = first_line(text[start..])
+    start += line.size
+    number += 1
+    explained(() => check_no_stray_cr(line), line: number)
+
+    // A marked log may still be being written, so a last line with no ending is left out of it.
+    has_unfinished_line = mark_page is not none and not line.ends_with("\n")
+    if has_unfinished_line { break }
+
     words = words_in(line)
     if words.is_empty() { continue }
 
-    changes = explained(() => checked_changes(words, layout, mark_page), line: index + 1)
+    changes = explained(() => checked_changes(words, layout, mark_page), line: number)
     latest = latest.after(changes)
-    commits.push(Commit { line: index + 1, changes, mark: latest })
+    commits.push(Commit { line: number, changes, mark: latest })
   }
 
-  if stray_cr is not none {
-    line = lines.count(byte => byte == '\n') + 1
-    message = "line {line}: a CR isn't followed by LF, and lines have to end in LF or CRLF"
-    fail Complaint { trouble: :request, message }
-  }
+  Log { commits, mark_page, has_unfinished_line }
+}
 
-  Log { commits, mark_page, has_unfinished_line: lines.size < text.size }
+// With its LF, if it has one.
+fn first_line(text: [u8]) -> [u8] {
+  end = text.find('\n') else return text
+  text[..end + 1]
+}
+
+// A CR at the very end of the log isn't stray, since it may still get its LF.
+fn check_no_stray_cr(line: [u8]) {
+  for at in 1..line.size {
+    if line[at - 1] == '\r' and line[at] != '\n' {
+      message = "a CR isn't followed by LF, and lines have to end in LF or CRLF"
+      fail Complaint { trouble: :request, message }
+    }
+  }
 }
 
 // A comment has none.

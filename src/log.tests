@@ -29,14 +29,14 @@ test "the first line that's wrong whatever the pages hold is named" {
     and message.starts_with("line 3: ")
 }
 
-test finished_lines {
-  ""             => ""
-  "0+1"          => ""
-  "0+1\r\n"      => "0+1\r\n"
-  "0+1\n\n0+1\r" => "0+1\n\n"
-}
-
 const marked = Layout { pages: 4, page_size: 13, journal: 12, gap_every: 2 }
+
+test "a marked log's last line is left out just when it has no ending" {
+  (text, count, is_left_out) =
+    each(("", 0, false), ("0+1", 0, true), ("0+1\r\n", 1, false), ("0+1\n\n0+1\r", 1, true))
+  log = Log.parse(text, marked, 3)
+  expect log.commits.size == count and log.has_unfinished_line == is_left_out
+}
 
 // A new chip that has had the whole of this log, with its mark in page 3.
 fn after_playing(text: Str) -> Store {

@@ -5,9 +5,10 @@ import ./fingerprint
 import ./layout { Layout }
 import ./record { Page }
 import ./store { Store }
+import ./factory
 
 pub fn new_store(layout: Layout, endurance: Int = 1_000_000) -> Store {
-  Store.mount(layout, store.format(layout, endurance))
+  Store.mount(layout, factory.format(layout, endurance))
 }
 
 pub fn commit(edit engine: Store, pages: [Page]) {

@@ -13,6 +13,7 @@ import ./layout { Interval, JournalSize, Layout, PageCount, PageSize }
 import ./player { Player }
 import ./record { Page }
 import ./store { Store }
+import ./factory
 
 const magic = "GAPRING1"
 const label_size = 32
@@ -31,7 +32,7 @@ BadImage is Shown {
 // Fails if the file exists.
 pub fn create(path: Path, layout: Layout, endurance: Endurance) {
   var bytes = encode_label(layout, endurance)
-  for slot in store.format(layout, endurance).slots { bytes.extend(encode_cell(slot)) }
+  for slot in factory.format(layout, endurance).slots { bytes.extend(encode_cell(slot)) }
   io.save_new(path, bytes)
 }
 

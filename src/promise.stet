@@ -9,6 +9,7 @@ import ./record { Page }
 import ./recovery { State }
 import ./soundness
 import ./store { Store, is_all_or_nothing, is_replaced }
+import ./factory
 
 // A commit, with power for only so many bytes if it's to be cut. With no pages, it's a recovery.
 pub data Attempt { pages: List<Page>, cut_after: Size? }
@@ -95,7 +96,7 @@ fn new_store(layout: Layout, endurance: Endurance) -> Store {
   claim succeeds and result.counters == Counters.new(layout) and not result.is_interrupted
   claim succeeds and result.is_sound() and result.contents() == soundness.zeros(layout)
 
-  fresh = store.format(layout, endurance)
+  fresh = factory.format(layout, endurance)
   spec state = State { counters: Counters.new(layout), stranded: [] }
   proof store.a_mount_is_exact(fresh, state, soundness.zeros(layout))
   Store.mount(layout, fresh)

@@ -1,5 +1,5 @@
 // The engine: numbered pages on a chip, changed by commits that are all or nothing.
-import ./chip { Chip, Endurance, PowerCut, Slot }
+import ./chip { Chip, PowerCut }
 import ./counters { Counters }
 import ./layout { Layout }
 import ./plan { Plan, Source }
@@ -94,51 +94,6 @@ pub type WornOut { pub readonly slot: Size }
 
 WornOut is Shown {
   fn text(self) -> LogLine { "slot {@slot} is worn out, so the commit wasn't made" }
-}
-
-// A chip as it leaves the factory: every page is zeros, and nothing is worn.
-pub fn format(layout: Layout, endurance: Endurance) -> Chip {
-  claim keeps(
-    records_on(layout, result),
-    State { counters: Counters.new(layout), stranded: [] },
-    soundness.zeros(layout),
-  )
-
-  records = first_records(layout)
-  erased = List.filled(record.slot_size(layout), u8(0))
-  chip = Chip.new(endurance, records.map(held => Slot { bytes: held.encode(erased), wear: 0 }))
-  chip
-}
-
-fn first_records(layout: Layout) -> List<Record> {
-  claim keeps(
-    result,
-    State { counters: Counters.new(layout), stranded: [] },
-    soundness.zeros(layout),
-  )
-
-  counters = Counters.new(layout)
-  var records = List.filled(layout.slot_count(), Record.blank)
-  for number in 0..layout.pages {
-    page = Page { number, contents: List.filled(layout.page_size, u8(0)) }
-    records[counters.page_slot(number)] = :page(page, 0)
-  }
-
-  for position in 0..layout.journal {
-    invariant every slot in 0..records.size {
-      if slot < layout.pages {
-        is_new_page(records[slot], layout, slot)
-      } else if slot < layout.pages + position {
-        records[slot] == :moved(counters)
-      } else {
-        records[slot] is :blank
-      }
-    }
-
-    records[counters.journal_slot(position)] = :moved(counters)
-  }
-
-  records
 }
 
 pub fn Store.mount(layout: Layout, take chip: Chip) -> Store {

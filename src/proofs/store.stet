@@ -1,11 +1,5 @@
 part of store
 
-spec fn is_new_page(found: Record, layout: Layout, number: Int) -> Bool {
-  found is :page(page, 0)
-    and page.number == number
-    and page.contents == repeated_byte(0, layout.page_size)
-}
-
 spec fn is_padded(page: Page, padded: Page, size: Int) -> Bool {
   padded.number == page.number
     and page.contents.size <= size

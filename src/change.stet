@@ -5,6 +5,7 @@ import ./chip { Chip }
 import ./layout { Layout }
 import ./record { Page }
 import ./store { DamagedPage, Store, WornOut }
+import ./request
 
 // A page's count is a big-endian number in its first bytes.
 pub const count_size = 8
@@ -62,7 +63,7 @@ pub spec fn is_well_formed(layout: Layout, changes: [Change]) -> Bool {
 pub fn check(layout: Layout, changes: [Change]) {
   claim succeeds == is_well_formed(layout, changes)
 
-  store.check_commit(layout, changes.map(as_given))
+  request.check_commit(layout, changes.map(as_given))
   for change in changes {
     if change.action is :add(_) and layout.page_size < count_size {
       fail BadChange.no_count(change.page)
@@ -135,11 +136,11 @@ spec fn alters(before: [[u8]], page: Page) -> Bool {
 // Leaves out each page that already reads as it would once written.
 pub fn without_unchanged(pages: [Page], engine: Store) -> List<Page> {
   spec layout = engine.counters.layout
-  spec is_ready = engine.is_sound() and store.is_valid(layout, pages)
+  spec is_ready = engine.is_sound() and request.is_valid(layout, pages)
   claim if is_ready {
     succeeds
       and result == pages.filter(page => alters(engine.contents(), page))
-      and store.is_valid(layout, result)
+      and request.is_valid(layout, result)
   }
 
   claim if succeeds {

@@ -3,6 +3,7 @@
 //
 // It's a twin of `change.pages_for` and `change.without_unchanged`, and has to agree with them.
 import ./change { BadChange, Change, count_size }
+import ./request { Refusal }
 import ./store { DamagedPage, Store }
 
 // A page is none until it's first needed, and may lack the zeros at its end.
@@ -48,7 +49,7 @@ pub fn Draft.add(edit self, number: Size, amount: u64) {
   contents.store_be64(0, count)
 }
 
-fn Draft.page(edit self, number: Size) -> edit List<u8> fails DamagedPage | store.Refusal {
+fn Draft.page(edit self, number: Size) -> edit List<u8> fails DamagedPage | Refusal {
   if @pages[number] is none { @pages[number] = @engine.read(number) }
   @pages[number] else panic("it has just been read")
 }

@@ -5,6 +5,7 @@ import ./mark { BadMark, Mark }
 import ./record { Page }
 import ./store { Store }
 import ./trouble { Complaint, explained }
+import ./request
 
 const spacing = ascii_set(" \t")
 
@@ -143,7 +144,7 @@ pub fn Log.mark_page_after(self, count: Size, layout: Layout) -> Page? {
 pub fn Log.pages_for(self, at: Size, engine: Store, if_changed: Bool = false) -> List<Page> {
   spec layout = engine.counters.layout
   claim if engine.is_sound() and @fits(layout) {
-    (succeeds and store.is_valid(layout, result)) or fails change.BadChange(:overflow(_))
+    (succeeds and request.is_valid(layout, result)) or fails change.BadChange(:overflow(_))
   }
 
   claim if succeeds {

@@ -16,6 +16,7 @@ import ./change { Change }
 import ./fingerprint
 import ./layout { Layout }
 import ./store
+import ./request
 
 const mark_size = 12
 
@@ -36,7 +37,7 @@ BadMark is Shown {
 }
 
 pub fn check_page(layout: Layout, page: Size) {
-  store.check_exists(layout, page)
+  request.check_exists(layout, page)
   if layout.page_size < mark_size { fail BadMark.too_small }
 }
 

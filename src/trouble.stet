@@ -5,8 +5,9 @@ import ./chip { PowerCut }
 import ./image { BadImage }
 import ./mark { BadMark }
 import ./recovery { JournalLost }
+import ./request { Refusal }
 import ./station
-import ./store { DamagedPage, Refusal, WornOut }
+import ./store { DamagedPage, WornOut }
 
 pub table Trouble | exit_code: u8 {
   file            | 1

@@ -12,8 +12,9 @@ import ./log { Log }
 import ./pace
 import ./player { Player }
 import ./report
+import ./salvage { Salvage }
 import ./station { Kinds, Station }
-import ./store { DamagedPage, Salvage, WornOut }
+import ./store { DamagedPage, WornOut }
 import ./trouble { Complaint, Trouble, explained }
 
 // Keeps pages on a simulated memory chip, and spreads their wear by circling them past a gap.

@@ -3,7 +3,8 @@ import ./helpers {
   RandomCommit, Seal, Shape, applied, commit, contents, new_store, page, restarted,
 }
 import ./record { Entry }
-import ./store { DamagedPage, Salvage, Store, WornOut }
+import ./salvage { Salvage }
+import ./store { DamagedPage, Store, WornOut }
 
 // Tries a commit that has power for only so many bytes, and restarts. Returns whether it finished.
 fn commit_until_cut(edit engine: Store, pages: [Page], bytes: Size) -> Bool {

@@ -4,7 +4,7 @@ import ./counters { Counters }
 import ./layout { Layout }
 import ./plan { Plan, Source }
 import ./record { Page, Record }
-import ./recovery { JournalLost, State }
+import ./recovery { State }
 import ./request { Refusal, check_commit, check_exists, is_valid }
 import ./steps { is_at, is_changed, have_landed }
 import ./soundness { contents_of, is_sound, keeps, records_on }
@@ -58,7 +58,7 @@ pub spec fn is_all_or_nothing(
       or (writes == start.writes + pages.size and is_replaced(before, pages, after)))
 }
 
-pub type DamagedPage { pub readonly page: Size }
+pub data DamagedPage { page: Size }
 
 DamagedPage is Shown {
   fn text(self) -> LogLine { "page {@page} is damaged" }
@@ -95,14 +95,22 @@ pub fn Store.read(self, number: Size) -> List<u8> {
     succeeds and result == @contents()[number]
   }
 
-  check_exists(@layout(), number)
-  if @stranded.first_where(page => page.number == number) is some(page) { return page.contents }
-  :page(page, version) = page_record(@layout(), @chip, @counters.page_slot(number), number)
-    else fail DamagedPage { page: number }
+  look_up(@chip, @counters, @stranded, number).contents
+}
 
-  // A commit that a Salvage takes as undone has written over it.
-  if version > @counters.writes { fail DamagedPage { page: number } }
-  page.contents
+// `version` is the count of writes once the commit that wrote these contents was made.
+pub data Found { contents: List<u8>, version: Size }
+
+// A page is in the journal while it's stranded, and otherwise in its own slot.
+pub inline fn look_up(chip: Chip, counters: Counters, stranded: [Page], number: Size) -> Found {
+  check_exists(counters.layout, number)
+  if stranded.first_where(page => page.number == number) is some(page) {
+    return Found { contents: page.contents, version: counters.writes }
+  }
+
+  :page(page, version) = page_record(counters.layout, chip, counters.page_slot(number), number)
+    else fail DamagedPage { page: number }
+  Found { contents: page.contents, version }
 }
 
 // Whether this page is of a commit that isn't yet all in its own slots.
@@ -111,55 +119,6 @@ pub fn Store.is_unfinished(self, number: Size) -> Bool {
   own = page_record(@layout(), @chip, @counters.page_slot(number), number)
   @stranded.any(page => page.number == number)
     or (own is :page(_, version) and version == @counters.writes)
-}
-
-// What can be read of a chip, even if only part of its last commit is left. That commit is then
-// taken as undone. The engine is kept private, since its next commit would adopt the pages that the
-// lost one wrote.
-pub type Salvage { engine: Store, pub readonly has_lost_commit: Bool }
-  claim not @engine.is_interrupted
-  claim if @has_lost_commit { @engine.stranded.is_empty() }
-
-pub fn Salvage.new(layout: Layout, take chip: Chip) -> Salvage {
-  require chip.slots.size == layout.slot_count()
-  claim never panics
-  claim terminates
-  claim if Store.mount(layout, chip) succeeds {
-    succeeds and not result.has_lost_commit and result.engine == Store.mount(layout, chip)
-  } else if succeeds {
-    result.has_lost_commit
-      and result.engine.chip == chip
-      and result.engine.counters == recovery.before_last_commit(layout, chip)
-  }
-
-  var has_lost_commit = false
-  state = recovery.recover(layout, chip) catch JournalLost(_) {
-    has_lost_commit = true
-    State { counters: recovery.before_last_commit(layout, chip), stranded: [] }
-  }
-
-  engine = Store { chip, counters: state.counters, stranded: state.stranded, is_interrupted: false }
-  Salvage { engine, has_lost_commit }
-}
-
-pub fn Salvage.read(self, number: Size) -> List<u8> {
-  spec counters = @engine.counters
-  claim if @engine.is_sound() and number < counters.layout.pages {
-    succeeds and result == @engine.contents()[number]
-  }
-
-  // After a lost commit, a page is read just when its own slot has it from before that commit.
-  claim if @has_lost_commit and number < counters.layout.pages {
-    if soundness.held(@engine.records(), counters.page_slot(number)) is :page(page, version)
-        and page.number == number
-        and version <= counters.writes {
-      succeeds and result == page.contents
-    } else {
-      fails DamagedPage
-    }
-  }
-
-  @engine.read(number)
 }
 
 // The slots with the latest commit's entries and pages, and the note of the latest move since then.

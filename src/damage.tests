@@ -224,6 +224,20 @@ test "a page isn't lost with the note of its move" with scenarios {
   })
 }
 
+// The cut comes as the commit's second move tears page 2's old slot. Slot 4 has the commit's entry
+// of page 0, and slot 6 the note of its first move.
+test "a commit's own move is found when its note and an entry are both damaged" with scenarios {
+  with_chip("--pages 3 --page-size 1 --journal 8 --gap-every 1", () => {
+    for changes in ["2=77", "0=01", "0=01 1=01", "0=01 1=01", "0=01 1=01"] {
+      _ = printed("write chip {changes}")
+    }
+
+    expect run_command("write chip 0=aa 1=bb --cut-after 232") == failure(3, "the power was cut")
+    for slot in [4, 6] { damage_slot(slot) }
+    expect printed("read chip") == "0=aa\n1=bb\n2=77\n"
+  })
+}
+
 // Page 2 has moved and then been written, when the note of that move and the entry of that write
 // are both damaged. Its old slot, now the gap, still has what it held before.
 test "a page's old slot isn't read when its new one is newer" with scenarios {

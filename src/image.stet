@@ -40,6 +40,8 @@ pub fn create(path: Path, layout: Layout, endurance: Endurance) {
 // which isn't to be reported or acted on.
 pub data Loaded { layout: Layout, chip: Chip, has_bad_wear: Bool }
 
+// Damage to a whole cell can take both a journal entry and its wear count. The lost commit is the
+// worse news, so the chip is mounted first, and that's the failure that the user hears of.
 fn Loaded.intact(take self) -> Store {
   engine = Store.mount(@layout, take @chip)
   if @has_bad_wear { fail BadImage.bad_wear }

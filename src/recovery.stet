@@ -29,6 +29,9 @@ pub fn recover(layout: Layout, chip: Chip) -> State {
   claim if succeeds { has_no_page_ahead(records_on(layout, chip), result.counters) }
 
   records = chip.slots.map(slot => record.decode(layout, slot.bytes))
+
+  // Moves whose notes are damaged can come on either side of a commit whose entries are. Those
+  // before it are needed to find its pages' slots, and its own are only due once it's been found.
   noted = with_lost_moves(records, read_journal(layout, records))
   state = with_lost_moves(records, with_lost_commit(records, noted))
 

@@ -100,12 +100,12 @@ fn Rehearsal.play(edit self, at: Size) -> Verdict {
   }
 
   can_mark_wait = @pages.is_empty() and at + 1 < @log.commits.size
-  if @log.mark_page is some(page) and not can_mark_wait { @pages.push(page) }
+  if @log.mark_page_number is some(page) and not can_mark_wait { @pages.push(page) }
 
   // Wear only refuses an empty commit if no commit can be made, so the engine is still up to date.
   if @gauge.commit(@pages) is :worn_out(slot)
       and (not @pages.is_empty() or change.names_unfinished(changes, @engine)) {
-    if @is_mark_behind and @log.mark_page is some(page) { _ = @gauge.commit([page]) }
+    if @is_mark_behind and @log.mark_page_number is some(page) { _ = @gauge.commit([page]) }
     return :worn_out(slot)
   }
 

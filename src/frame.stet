@@ -1,12 +1,13 @@
 // What goes around a slot's contents to show that they were written whole:
 //
-//     mark (1 byte) | body | short fingerprint of the body (4) | the mark plus 128 (1)
+//     bookend (1 byte) | body | short fingerprint of the body (4) | the bookend plus 128 (1)
 //
-// Each write picks a mark that doesn't go with the slot's last byte. So a write that's cut at any
-// byte leaves two marks that disagree, even if the data was chosen to fool the fingerprint. The
-// fingerprint is for damage, and for a disk that saves a file's bytes out of order.
+// Each write picks a bookend that doesn't go with the slot's last byte. So a write that's cut at
+// any byte leaves two bookends that disagree, even if the data was chosen to fool the fingerprint.
+// The fingerprint is for damage, and for a disk that saves a file's bytes out of order.
 //
-// Earlier builds wrote the body's CRC-32 and then the same mark again. Those frames are still read.
+// Earlier builds wrote the body's CRC-32 and then the same bookend again. Those frames are still
+// read.
 import crc
 import ./fingerprint
 
@@ -15,7 +16,7 @@ pub const overhead = 6
 const closing_step = 128
 
 // Whether a frame could begin and end with these bytes.
-pub spec fn marks_agree(first: u8, last: u8) -> Bool {
+pub spec fn bookends_agree(first: u8, last: u8) -> Bool {
   last == first +% closing_step or last == first
 }
 
@@ -23,14 +24,14 @@ pub spec fn marks_agree(first: u8, last: u8) -> Bool {
 pub fn wrap(body: [u8], previous: [u8]) -> List<u8> {
   require previous.size == body.size + overhead
   claim result.size == previous.size
-  claim not marks_agree(result[0], previous[previous.size - 1])
+  claim not bookends_agree(result[0], previous[previous.size - 1])
   claim unwrap(result) is some(found) and found == body
 
-  mark = previous[previous.size - 1] +% 1
-  var frame: List<u8> = [mark]
+  bookend = previous[previous.size - 1] +% 1
+  var frame: List<u8> = [bookend]
   frame.extend(body)
   frame.put_be32(fingerprint.short(body))
-  frame.push(mark +% closing_step)
+  frame.push(bookend +% closing_step)
   frame
 }
 

@@ -54,7 +54,7 @@ pub fn plays_each_commit_once(
   cuts: [Size?],
 ) -> Bool {
   require cuts.size <= most_attempts
-  proved require log.fits(layout) and log.mark_page is not none
+  proved require log.fits(layout) and log.mark_page_number is not none
   claim succeeds and result
 
   var engine = new_store(layout, endurance), made: Size = 0, next: Size = 0

@@ -79,7 +79,7 @@ spec fn record_bytes(record: Record) -> [u8] {
 // The bytes that put this record in a slot that now holds `previous`.
 pub fn Record.encode(self, previous: [u8]) -> List<u8> {
   claim result.size == previous.size
-    and not frame.marks_agree(result[0], previous[previous.size - 1])
+    and not frame.bookends_agree(result[0], previous[previous.size - 1])
   claim every layout: Layout {
     if @fits(layout) { decode(layout, result) == self }
   }

@@ -142,7 +142,7 @@ fn commit_on_failing_disk(edit engine: Store, pages: [Page], nth: Int, fates: [F
       match if batches == nth { fates[at] } else { :kept } {
         :kept => disk[slot] = chip.slots[slot]
         :lost => {}
-        // Only the middle lands, so the marks still agree.
+        // Only the middle lands, so the bookends still agree.
         :torn => disk[slot].bytes[1..30].copy_from(chip.slots[slot].bytes[1..30])
         // Everything lands but an entry's contents.
         :holed => {

@@ -38,7 +38,7 @@ test "the report says what a cut left unfinished" {
     .contains("\nunfinished: 1 page only in the journal, 1 move due\n")
 }
 
-test "the report marks a damaged page" {
+test "the report points out a damaged page" {
   var slots = copy new_store(small).chip.slots
   slots[1].bytes[5] ^= 1
   expect report(Store.mount(small, Chip.new(9, slots))).contains("1  page 1 (damaged)")

@@ -1,15 +1,15 @@
 // What goes around a slot's contents to show that they were written whole:
 //
-//     bookend (1 byte) | body | short fingerprint of the body (4) | the bookend plus 128 (1)
+//     bookend (1 byte) | body | short hash of the body (4) | the bookend plus 128 (1)
 //
 // Each write picks a bookend that doesn't go with the slot's last byte. So a write that's cut at
-// any byte leaves two bookends that disagree, even if the data was chosen to fool the fingerprint.
-// The fingerprint is for damage, and for a disk that saves a file's bytes out of order.
+// any byte leaves two bookends that disagree, even if the data was chosen to fool the hash. The
+// hash is for damage, and for a disk that saves a file's bytes out of order.
 //
 // Earlier builds wrote the body's CRC-32 and then the same bookend again. Those frames are still
 // read.
 import crc
-import ./fingerprint
+import ./hash
 
 pub const overhead = 6
 
@@ -30,7 +30,7 @@ pub fn wrap(body: [u8], previous: [u8]) -> List<u8> {
   bookend = previous[previous.size - 1] +% 1
   var frame: List<u8> = [bookend]
   frame.extend(body)
-  frame.put_be32(fingerprint.short(body))
+  frame.put_be32(hash.short(body))
   frame.push(bookend +% closing_step)
   frame
 }
@@ -42,7 +42,7 @@ pub fn unwrap(frame: [u8]) -> [u8]? {
   step = frame[frame.size - 1] -% frame[0]
   if step != closing_step and step != 0 { return none }
 
-  expected = if step == closing_step { fingerprint.short(body) } else { crc.crc32(0, body) }
+  expected = if step == closing_step { hash.short(body) } else { crc.crc32(0, body) }
   if frame.load_be32(frame.size - 5) == expected { body } else { none }
 }
 

@@ -1,7 +1,7 @@
 // What the engine's tests share.
 import crc
 import sha256
-import ./fingerprint
+import ./hash
 import ./layout { Layout }
 import ./record { Page }
 import ./store { Store }
@@ -85,7 +85,7 @@ pub fn Seal.after(self, record: [u8]) -> List<u8> {
       bytes.push(parity)
     }
     :sha256 => bytes.extend(sha256.sha256(record)[..8])
-    :engine => bytes.put_be32(fingerprint.short(record))
+    :engine => bytes.put_be32(hash.short(record))
   }
 
   bytes

@@ -64,7 +64,8 @@ const half_home: List<Text> = [
   "000000000100000000000000000000000000000000000000000000000000000000000000043eb501",
 ]
 
-// If page 0's entry is damaged, only the digest shows that the other one belongs with that page.
+// If page 0's entry is damaged, only the commit hash shows that the other one belongs with that
+// page.
 test "an earlier build's unfinished commit is kept through damage and another cut" {
   var bytes = codec.from_hex(half_home.join("")) else panic("the sample is hex")
   if each(false, true) { bytes[label_size + 2 * 40 + 16] ^= 1 }

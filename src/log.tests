@@ -46,7 +46,7 @@ fn after_playing(text: Str) -> Store {
   engine
 }
 
-// Chips keep their marks from one build to the next. This checksum was worked out apart from the
+// Chips keep their marks from one build to the next. This hash was worked out apart from the
 // code, from the comment in mark.stet.
 test "a mark's bytes are as documented" {
   expect codec.hex(after_playing("0+300 1=00ab00\n2=00\n").read(3)) == "00000000000000024bfc12cd00"

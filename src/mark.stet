@@ -1,19 +1,18 @@
 // The page that remembers how much of a log has been played. Numbers are big-endian:
 //
-//     count of commits (8) | low 32 bits of their fingerprint (4) | zeros
+//     count of commits (8) | low 32 bits of their hash (4) | zeros
 //
-// Each commit's fingerprint goes on from all 64 bits of the one before, so a long log is no
-// likelier to be mistaken than a short one. A commit is its number of changes (2) and then each of
-// them:
+// Each commit's hash goes on from all 64 bits of the one before, so a long log is no likelier to be
+// mistaken than a short one. A commit is its number of changes (2) and then each of them:
 //
 //     page (2) | "=" | size (2) | contents, without the zeros at their end
 //     page (2) | "+" | amount (8)
 //
-// Earlier builds wrote the CRC-32C of the commits in the fingerprint's place. That's still
+// Earlier builds wrote the CRC-32C of the commits in the hash's place. That's still
 // accepted.
 import crc
 import ./change { Change }
-import ./fingerprint
+import ./hash
 import ./layout { Layout }
 import ./store
 import ./request
@@ -21,7 +20,7 @@ import ./request
 const mark_size = 12
 
 // A page of zeros is the default Mark, which is that of a new log.
-pub data Mark { count: Size = 0, hash: u64 = 0, earlier_checksum: u32 = 0 }
+pub data Mark { count: Size = 0, hash: u64 = 0, earlier_crc: u32 = 0 }
 
 pub type BadMark = too_small | named(page: Size) | no_room(limit: Size) | other_log(page: Size)
 
@@ -55,8 +54,8 @@ pub fn Mark.after(self, changes: [Change]) -> Mark {
   for change in changes { put_change(edit bytes, change) }
   Mark {
     count: @count + 1,
-    hash: fingerprint.of(bytes, @hash),
-    earlier_checksum: crc.crc32c(@earlier_checksum, bytes),
+    hash: hash.of(bytes, @hash),
+    earlier_crc: crc.crc32c(@earlier_crc, bytes),
   }
 }
 
@@ -76,16 +75,16 @@ fn put_change(edit bytes: List<u8>, change: Change) {
   }
 }
 
-spec fn page_bytes(layout: Layout, count: Size, checksum: u32) -> [u8] {
+spec fn page_bytes(layout: Layout, count: Size, short_hash: u32) -> [u8] {
   big_endian_bytes(count, 8)
-    + big_endian_bytes(checksum, 4)
+    + big_endian_bytes(short_hash, 4)
     + repeated_byte(0, max(layout.page_size - 12, 0))
 }
 
 pub spec fn Mark.bytes(self, layout: Layout) -> [u8] { page_bytes(layout, @count, u32.wrap(@hash)) }
 
 pub spec fn Mark.earlier_bytes(self, layout: Layout) -> [u8] {
-  page_bytes(layout, @count, @earlier_checksum)
+  page_bytes(layout, @count, @earlier_crc)
 }
 
 pub fn Mark.contents(self, layout: Layout) -> List<u8> {
@@ -98,16 +97,16 @@ pub fn Mark.contents(self, layout: Layout) -> List<u8> {
 pub fn Mark.is_in(self, layout: Layout, held: [u8]) -> Bool {
   claim result == (held == @bytes(layout) or held == @earlier_bytes(layout))
 
-  held == @contents(layout) or held == page_contents(layout, @count, @earlier_checksum)
+  held == @contents(layout) or held == page_contents(layout, @count, @earlier_crc)
 }
 
-fn page_contents(layout: Layout, count: Size, checksum: u32) -> List<u8> {
+fn page_contents(layout: Layout, count: Size, short_hash: u32) -> List<u8> {
   require layout.page_size >= mark_size
-  claim result == page_bytes(layout, count, checksum)
+  claim result == page_bytes(layout, count, short_hash)
 
   var contents = List<u8>()
   contents.put_be64(u64(count))
-  contents.put_be32(checksum)
+  contents.put_be32(short_hash)
   contents.grow_to(layout.page_size, 0)
   contents
 }

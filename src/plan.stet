@@ -181,10 +181,10 @@ fn journal_writes(before: Counters, pages: [Page]) -> List<Write> {
   claim pages.is_empty() or are_entry_writes(result, before, pages)
   claim every write in result { is_safe_to_tear(before, write.slot) }
 
-  digest = record.digest_of(pages)
+  commit_hash = record.commit_hash_of(pages)
   List.filled_by(pages.size, index => Write {
     slot: before.journal_slot(before.sequence() + index),
-    source: :record(:entry(Entry { before, size: pages.size, digest, page: pages[index] })),
+    source: :record(:entry(Entry { before, size: pages.size, commit_hash, page: pages[index] })),
   })
 }
 

@@ -3,22 +3,22 @@
 //
 //     0 blank
 //     1 page   version (8), page (2), contents
-//     2 entry  counters (20), commit size (2), digest (4), page (2), contents
+//     2 entry  counters (20), commit size (2), commit hash (4), page (2), contents
 //     3 moved  counters (20)
 //
 // The counters are start (2), gap (2), writes (8) and moves (8).
 import crc
 import cursor { Cursor }
 import ./counters { Counters }
-import ./fingerprint
+import ./hash
 import ./frame
 import ./layout { Layout }
 
 pub data Page { number: Size, contents: List<u8> }
 
 // One page of a commit, in the journal. `before` is the counters that the commit started from.
-// Every entry of a commit has the same `size` and `digest`.
-pub data Entry { before: Counters, size: Size, digest: u32, page: Page }
+// Every entry of a commit has the same `size` and `commit_hash`.
+pub data Entry { before: Counters, size: Size, commit_hash: u32, page: Page }
 
 pub type Record =
   | blank
@@ -70,7 +70,7 @@ spec fn record_bytes(record: Record) -> [u8] {
     :entry(entry) => [2]
       + counters_bytes(entry.before)
       + big_endian_bytes(entry.size, 2)
-      + big_endian_bytes(entry.digest, 4)
+      + big_endian_bytes(entry.commit_hash, 4)
       + page_bytes(entry.page)
     :moved(counters) => [3] + counters_bytes(counters)
   }
@@ -105,7 +105,7 @@ fn put_record(edit body: List<u8>, record: Record) {
       body.push(2)
       put_counters(edit body, entry.before)
       body.put_be16(u16(entry.size))
-      body.put_be32(entry.digest)
+      body.put_be32(entry.commit_hash)
       put_page(edit body, entry.page)
     }
     :moved(counters) => {
@@ -116,10 +116,10 @@ fn put_record(edit body: List<u8>, record: Record) {
 }
 
 // Tells a commit's entries from those that an abandoned one left in the same positions.
-pub fn digest_of(pages: [Page]) -> u32 { fingerprint.short(joined(pages)) }
+pub fn commit_hash_of(pages: [Page]) -> u32 { hash.short(joined(pages)) }
 
-// The digest that earlier builds gave a commit, which a cut may have left in the journal.
-pub fn earlier_digest_of(pages: [Page]) -> u32 { crc.crc32c(0, joined(pages)) }
+// The commit hash that earlier builds gave a commit, which a cut may have left in the journal.
+pub fn earlier_commit_hash_of(pages: [Page]) -> u32 { crc.crc32c(0, joined(pages)) }
 
 fn joined(pages: [Page]) -> List<u8> {
   var bytes = List<u8>()
@@ -179,8 +179,8 @@ fn read_record(edit input: Cursor, layout: Layout) -> Record {
       before = read_counters(edit input, layout)
       size = input.be16()
       if before.moves_due() > 0 or not (1 <= size <= layout.largest_commit()) { fail Malformed {} }
-      digest = input.be32()
-      :entry(Entry { before, size, digest, page: read_page(edit input, layout) })
+      commit_hash = input.be32()
+      :entry(Entry { before, size, commit_hash, page: read_page(edit input, layout) })
     }
     3 => :moved(read_counters(edit input, layout))
     else => :blank

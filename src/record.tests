@@ -6,7 +6,7 @@ fn empty_slot() -> List<u8> { List.filled(slot_size(small), u8(0)) }
 
 fn sample_entry() -> Entry {
   before = Counters.new(small).after_commit(1).after_move()
-  Entry { before, size: 2, digest: 0xaabbccdd, page: Page { number: 2, contents: [7, 8] } }
+  Entry { before, size: 2, commit_hash: 0xaabbccdd, page: Page { number: 2, contents: [7, 8] } }
 }
 
 fn read_back(record: Record) -> Record { decode(small, record.encode(empty_slot())) }
@@ -23,9 +23,9 @@ test "an entry's bytes are as documented" {
   expect codec.hex(slot[..slot.size - 5])
     == "01" + "02" + "0000000a" + "0000000000000001" + "0000000000000001" + "0002aabbccdd00020708"
 
-  // These fingerprints were worked out apart from the code.
+  // These hashes were worked out apart from the code.
   expect codec.hex(slot[slot.size - 5..]) == "46ca996a" + "81"
-  expect digest_of([sample_entry().page, Page { number: 0, contents: [1, 2] }]) == 0xc674e5a2
+  expect commit_hash_of([sample_entry().page, Page { number: 0, contents: [1, 2] }]) == 0xc674e5a2
 }
 
 test "a record that doesn't fit the layout reads as blank" {

@@ -111,7 +111,7 @@ fn with_lost_commit(records: [Record], take state: State) -> State {
 
   // An abandoned commit's entry may be left in a slot that the gap has passed, so one that fills in
   // for a page has to be shown to belong.
-  if not found.stranded.is_empty() and not has_its_digest(records, counters, entries) {
+  if not found.stranded.is_empty() and not has_its_commit_hash(records, counters, entries) {
     fail JournalLost {}
   }
 
@@ -132,7 +132,7 @@ fn surviving_entries(records: [Record], before: Counters, size: Size) -> List<En
 // Whether these entries, and the pages that stand in for the lost ones, add up to the commit that
 // the entries name. Only the journal had a commit's order, so if several entries are lost, their
 // pages are taken in the order of their numbers.
-fn has_its_digest(records: [Record], before: Counters, entries: [Entry?]) -> Bool {
+fn has_its_commit_hash(records: [Record], before: Counters, entries: [Entry?]) -> Bool {
   proved require all_fit(records, before.layout)
     and all_entries_fit(entries, before.layout)
     and entries.size <= before.layout.largest_commit()
@@ -156,8 +156,8 @@ fn has_its_digest(records: [Record], before: Counters, entries: [Entry?]) -> Boo
     pages.push(entry?.page else stand_ins.pop() else return false)
   }
 
-  digests = [record.digest_of(pages), record.earlier_digest_of(pages)]
-  digests.any(digest => entries.all(entry => entry is none or entry?.digest == digest))
+  hashes = [record.commit_hash_of(pages), record.earlier_commit_hash_of(pages)]
+  hashes.any(found => entries.all(entry => entry is none or entry?.commit_hash == found))
 }
 
 fn versions_ahead(records: [Record], counters: Counters) -> List<Size> {
@@ -269,7 +269,9 @@ fn whole_commit(records: [Record], before: Counters) -> List<Page>? {
     }
 
     :entry(entry) = records[before.journal_slot(before.sequence() + index)] else return none
-    if entry.before != before or entry.size != first.size or entry.digest != first.digest {
+    if entry.before != before
+        or entry.size != first.size
+        or entry.commit_hash != first.commit_hash {
       return none
     }
 

@@ -159,7 +159,9 @@ pub spec fn is_no_later(found: Counters, counters: Counters, latest_size: Int) -
 }
 
 pub spec fn is_same_commit(entry: Entry, other: Entry) -> Bool {
-  entry.before == other.before and entry.size == other.size and entry.digest == other.digest
+  entry.before == other.before
+    and entry.size == other.size
+    and entry.commit_hash == other.commit_hash
 }
 
 pub spec fn has_page(records: [Record], slot: Int, number: Int, model: [[u8]]) -> Bool {

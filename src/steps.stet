@@ -44,7 +44,7 @@ pub spec fn are_entry_writes(batch: [Write], before: Counters, pages: [Page]) ->
         and batch[at].source is :record(:entry(entry))
         and entry.before == before
         and entry.size == pages.size
-        and entry.digest == first.digest
+        and entry.commit_hash == first.commit_hash
         and entry.page == pages[at]
     }
 }

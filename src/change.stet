@@ -4,8 +4,8 @@ import codec
 import ./chip { Chip }
 import ./layout { Layout }
 import ./record { Page }
-import ./store { DamagedPage, Store, WornOut }
 import ./request
+import ./store { DamagedPage, Store, WornOut }
 
 // A page's count is a big-endian number in its first bytes.
 pub const count_size = 8

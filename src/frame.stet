@@ -5,11 +5,8 @@
 // Each write picks a bookend that doesn't go with the slot's last byte. So a write that's cut at
 // any byte leaves two bookends that disagree, even if the data was chosen to fool the hash. The
 // hash is for damage, and for a disk that saves a file's bytes out of order.
-//
-// Earlier builds wrote the body's CRC-32 and then the same bookend again. Those frames are still
-// read.
-import crc
 import ./hash
+import ./older_format
 
 pub const overhead = 6
 
@@ -17,7 +14,7 @@ const closing_step = 128
 
 // Whether a frame could begin and end with these bytes.
 pub spec fn bookends_agree(first: u8, last: u8) -> Bool {
-  last == first +% closing_step or last == first
+  last == first +% closing_step or last == first +% older_format.closing_step
 }
 
 // Frames `body` for a slot that now holds `previous`.
@@ -40,9 +37,9 @@ pub fn unwrap(frame: [u8]) -> [u8]? {
   if frame.size < overhead { return none }
   body = frame[1..frame.size - 5]
   step = frame[frame.size - 1] -% frame[0]
-  if step != closing_step and step != 0 { return none }
+  if step != closing_step and step != older_format.closing_step { return none }
 
-  expected = if step == closing_step { hash.short(body) } else { crc.crc32(0, body) }
+  expected = if step == closing_step { hash.short(body) } else { older_format.frame_crc(body) }
   if frame.load_be32(frame.size - 5) == expected { body } else { none }
 }
 

@@ -1,11 +1,11 @@
 // What the engine's tests share.
 import crc
 import sha256
+import ./factory
 import ./hash
 import ./layout { Layout }
 import ./record { Page }
 import ./store { Store }
-import ./factory
 
 pub fn new_store(layout: Layout, endurance: Int = 1_000_000) -> Store {
   Store.mount(layout, factory.format(layout, endurance))

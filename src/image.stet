@@ -9,11 +9,11 @@ import crc
 import io
 import ./change { Change }
 import ./chip { Chip, Endurance, Slot }
+import ./factory
 import ./layout { Interval, JournalSize, Layout, PageCount, PageSize }
 import ./player { Player }
 import ./record { Page }
 import ./store { Store }
-import ./factory
 
 const magic = "GAPRING1"
 const label_size = 32

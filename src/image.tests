@@ -27,7 +27,7 @@ test "the file holds just what a chip in memory would, even after a cut" {
   expect snapshot("chip") == restarted(expected)
 }
 
-// The label and cells of a chip that an earlier build wrote, and whose power was cut in page 1's
+// The label and cells of a chip that an older build wrote, and whose power was cut in page 1's
 // own slot.
 const sample: List<Text> = [
   "47415052494e47310000000200000001000000040000000100000032e820972c",
@@ -40,7 +40,7 @@ const sample: List<Text> = [
   "000000030303000000020000000000000004000000000000000400000000000000000053ac27be03",
 ]
 
-test "a file from an earlier build is read and recovered" {
+test "a file from an older build is read and recovered" {
   io.save("chip", codec.from_hex(sample.join("")) else panic("the sample is hex"))
   found = snapshot("chip")
   expect found.layout() == Layout { pages: 2, page_size: 1, journal: 4, gap_every: 1 }
@@ -53,7 +53,7 @@ test "a file from an earlier build is read and recovered" {
   expect contents(image.engine) == [[5], [6]] and image.engine.counters.moves == 6
 }
 
-// An earlier build's file, cut once page 0 of a commit of two had reached its own slot.
+// An older build's file, cut once page 0 of a commit of two had reached its own slot.
 const half_home: List<Text> = [
   "47415052494e473100000002000000010000000800000004000001f4ade8bd8c",
   "00000001020100000000000000020000aa000000000000000000000000000000000000d3b4a10d02",
@@ -66,7 +66,7 @@ const half_home: List<Text> = [
 
 // If page 0's entry is damaged, only the commit hash shows that the other one belongs with that
 // page.
-test "an earlier build's unfinished commit is kept through damage and another cut" {
+test "an older build's unfinished commit is kept through damage and another cut" {
   var bytes = codec.from_hex(half_home.join("")) else panic("the sample is hex")
   if each(false, true) { bytes[label_size + 2 * 40 + 16] ^= 1 }
   io.save("chip", bytes)

@@ -3,9 +3,9 @@ import ./change { Change }
 import ./layout { Layout }
 import ./mark { BadMark, Mark }
 import ./record { Page }
+import ./request
 import ./store { Store }
 import ./trouble { Complaint, explained }
-import ./request
 
 const spacing = ascii_set(" \t")
 
@@ -37,7 +37,7 @@ pub spec fn Log.is_marked(self, layout: Layout, contents: [[u8]], count: Size) -
   page = @mark_page_number else return false
   if page >= contents.size or count > @commits.size { return false }
   expected = if count == 0 { Mark {} } else { @commits[count - 1].mark }
-  contents[page] == expected.bytes(layout) or contents[page] == expected.earlier_bytes(layout)
+  contents[page] == expected.bytes(layout) or contents[page] == expected.older_bytes(layout)
 }
 
 // Fails on the first line that's wrong whatever the pages hold.

@@ -52,7 +52,7 @@ test "a mark's bytes are as documented" {
   expect codec.hex(after_playing("0+300 1=00ab00\n2=00\n").read(3)) == "00000000000000024bfc12cd00"
 }
 
-test "an earlier build's mark is found in its own log, and in no other" {
+test "an older build's mark is found in its own log, and in no other" {
   var engine = new_store(marked)
   commit(edit engine, [page(3, codec.from_hex("000000000000000208fa5ea3") else panic("it's hex"))])
   expect Log.parse("0+300 1=00ab00\n2=00\n0+1\n", marked, 3).played_on(engine) == 2

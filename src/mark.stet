@@ -7,20 +7,16 @@
 //
 //     page (2) | "=" | size (2) | contents, without the zeros at their end
 //     page (2) | "+" | amount (8)
-//
-// Earlier builds wrote the CRC-32C of the commits in the hash's place. That's still
-// accepted.
-import crc
 import ./change { Change }
 import ./hash
 import ./layout { Layout }
-import ./store
+import ./older_format
 import ./request
 
 const mark_size = 12
 
 // A page of zeros is the default Mark, which is that of a new log.
-pub data Mark { count: Size = 0, hash: u64 = 0, earlier_crc: u32 = 0 }
+pub data Mark { count: Size = 0, hash: u64 = 0, older_crc: u32 = 0 }
 
 pub type BadMark = too_small | named(page: Size) | no_room(limit: Size) | other_log(page: Size)
 
@@ -55,7 +51,7 @@ pub fn Mark.after(self, changes: [Change]) -> Mark {
   Mark {
     count: @count + 1,
     hash: hash.of(bytes, @hash),
-    earlier_crc: crc.crc32c(@earlier_crc, bytes),
+    older_crc: older_format.log_crc(bytes, @older_crc),
   }
 }
 
@@ -83,8 +79,8 @@ spec fn page_bytes(layout: Layout, count: Size, short_hash: u32) -> [u8] {
 
 pub spec fn Mark.bytes(self, layout: Layout) -> [u8] { page_bytes(layout, @count, u32.wrap(@hash)) }
 
-pub spec fn Mark.earlier_bytes(self, layout: Layout) -> [u8] {
-  page_bytes(layout, @count, @earlier_crc)
+pub spec fn Mark.older_bytes(self, layout: Layout) -> [u8] {
+  page_bytes(layout, @count, @older_crc)
 }
 
 pub fn Mark.contents(self, layout: Layout) -> List<u8> {
@@ -93,11 +89,11 @@ pub fn Mark.contents(self, layout: Layout) -> List<u8> {
   page_contents(layout, @count, u32.wrap(@hash))
 }
 
-// Whether a page holds this mark, as this build or an earlier one would have written it.
+// Whether a page holds this mark, as this build or an older one would have written it.
 pub fn Mark.is_in(self, layout: Layout, held: [u8]) -> Bool {
-  claim result == (held == @bytes(layout) or held == @earlier_bytes(layout))
+  claim result == (held == @bytes(layout) or held == @older_bytes(layout))
 
-  held == @contents(layout) or held == page_contents(layout, @count, @earlier_crc)
+  held == @contents(layout) or held == page_contents(layout, @count, @older_crc)
 }
 
 fn page_contents(layout: Layout, count: Size, short_hash: u32) -> List<u8> {

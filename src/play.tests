@@ -126,8 +126,7 @@ test "a mark tells its log from another when their records carry checksums" with
   })
 }
 
-test "a log is played on from an earlier build's mark, which then loses its weakness"
-    with scenarios {
+test "a log is played on from an older build's mark, which then loses its weakness" with scenarios {
   with_chip("", () => {
     _ = printed("write chip 30=000000000000000210283bef")
     write_file("grown", "0=0152d016a0\n1=02a62346b3\n# one more\r\n2+1\r\n")

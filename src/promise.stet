@@ -3,13 +3,13 @@
 import ./change { BadChange }
 import ./chip { Endurance }
 import ./counters { Counters }
+import ./factory
 import ./layout { Layout }
 import ./log { Log }
 import ./record { Page }
 import ./recovery { State }
 import ./soundness
 import ./store { Store, is_all_or_nothing, is_replaced }
-import ./factory
 
 // A commit, with power for only so many bytes if it's to be cut. With no pages, it's a recovery.
 pub data Attempt { pages: List<Page>, cut_after: Size? }

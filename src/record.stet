@@ -7,11 +7,10 @@
 //     3 moved  counters (20)
 //
 // The counters are start (2), gap (2), writes (8) and moves (8).
-import crc
 import cursor { Cursor }
 import ./counters { Counters }
-import ./hash
 import ./frame
+import ./hash
 import ./layout { Layout }
 
 pub data Page { number: Size, contents: List<u8> }
@@ -116,12 +115,9 @@ fn put_record(edit body: List<u8>, record: Record) {
 }
 
 // Tells a commit's entries from those that an abandoned one left in the same positions.
-pub fn commit_hash_of(pages: [Page]) -> u32 { hash.short(joined(pages)) }
+pub fn commit_hash_of(pages: [Page]) -> u32 { hash.short(commit_bytes(pages)) }
 
-// The commit hash that earlier builds gave a commit, which a cut may have left in the journal.
-pub fn earlier_commit_hash_of(pages: [Page]) -> u32 { crc.crc32c(0, joined(pages)) }
-
-fn joined(pages: [Page]) -> List<u8> {
+pub fn commit_bytes(pages: [Page]) -> List<u8> {
   var bytes = List<u8>()
   for page in pages { put_page(edit bytes, page) }
   bytes

@@ -17,7 +17,7 @@ test "each kind of record reads back" {
   for record in records { expect read_back(record) == record }
 }
 
-// Chips that were written earlier have to stay readable.
+// Chips have to stay readable from one build to the next.
 test "an entry's bytes are as documented" {
   slot = Record.entry(sample_entry()).encode(empty_slot())
   expect codec.hex(slot[..slot.size - 5])

@@ -2,6 +2,7 @@
 import ./chip { Chip }
 import ./counters { Counters }
 import ./layout { Layout }
+import ./older_format
 import ./record { Entry, Page, Record }
 import ./soundness { all_fit, held, is_same_commit, keeps, records_on }
 
@@ -156,7 +157,7 @@ fn has_its_commit_hash(records: [Record], before: Counters, entries: [Entry?]) -
     pages.push(entry?.page else stand_ins.pop() else return false)
   }
 
-  hashes = [record.commit_hash_of(pages), record.earlier_commit_hash_of(pages)]
+  hashes = [record.commit_hash_of(pages), older_format.commit_crc(record.commit_bytes(pages))]
   hashes.any(found => entries.all(entry => entry is none or entry?.commit_hash == found))
 }
 

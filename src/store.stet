@@ -6,8 +6,8 @@ import ./plan { Plan, Source }
 import ./record { Page, Record }
 import ./recovery { State }
 import ./request { Refusal, check_commit, check_exists, is_valid }
-import ./steps { is_at, is_changed, have_landed }
 import ./soundness { contents_of, is_sound, keeps, records_on }
+import ./steps { is_at, is_changed, have_landed }
 
 part proofs/store
 

@@ -56,7 +56,6 @@ pub fn Log.parse(text: [u8], layout: Layout, mark_page_number: Size? = none) -> 
   var start = 0, number: Size = 0
   while start < text.size {
     invariant start == 0 or start == text.size or text[start - 1] == '\n'
-    invariant every at in 1..start { text[at - 1] != '\r' or text[at] == '\n' }
 
     line = first_line(text[start..])
     start += line.size

@@ -102,7 +102,7 @@ pub fn Store.read(self, number: Size) -> List<u8> {
 pub data Found { contents: List<u8>, version: Size }
 
 // A page is in the journal while it's stranded, and otherwise in its own slot.
-pub inline fn look_up(chip: Chip, counters: Counters, stranded: [Page], number: Size) -> Found {
+pub fn look_up(chip: Chip, counters: Counters, stranded: [Page], number: Size) -> Found {
   check_exists(counters.layout, number)
   if stranded.first_where(page => page.number == number) is some(page) {
     return Found { contents: page.contents, version: counters.writes }

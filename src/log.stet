@@ -119,6 +119,14 @@ pub fn Log.played_on(self, engine: Store) -> Size {
   page = @mark_page_number else return 0
   held = engine.read(page)
   count = held.load_be64(0)
+
+  // Either format of mark begins with its count, so no other count can be the marked one.
+  prove if engine.is_sound() and @fits(layout) {
+    every marked: Size {
+      if @is_marked(layout, engine.contents(), marked) { marked == count }
+    }
+  }
+
   if count > @commits.size or not @mark_after(Size(count)).is_in(engine.layout(), held) {
     fail BadMark.other_log(page)
   }
